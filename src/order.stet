@@ -1,0 +1,68 @@
+// The order in which the maker stitches. Bands, rounds and centers are all counted from 0.
+
+// The stitching that one band needs. Bands of the same stage are worked together.
+pub data Work { stage: Size, rounds: Size, centers: Size }
+
+// One round of one band, around one center.
+pub data Turn { band: Size, round: Size, center: Size }
+
+spec fn is_needed(bands: [Work], turn: Turn) -> Bool {
+  turn.band < bands.size
+    and turn.round < bands[turn.band].rounds
+    and turn.center < bands[turn.band].centers
+}
+
+// Stages are finished one by one. Within a stage, the bands take turns to add a round, and a round
+// visits all of its band's centers.
+pub fn stitching_order(bands: [Work]) -> List<Turn> {
+  // Each center is stitched exactly once per round, and nothing else is stitched.
+  claim every turn: Turn {
+    result.count(each => each == turn) == if is_needed(bands, turn) { 1 } else { 0 }
+  }
+
+  // No band goes back to an earlier round.
+  claim every later in 0..result.size {
+    every earlier in 0..later {
+      if result[earlier].band == result[later].band { result[earlier].round <= result[later].round }
+    }
+  }
+
+  var turns = List<Turn>()
+  for band, work in bands {
+    invariant has_all_before(turns, bands, band, 0, 0)
+
+    for round in 0..work.rounds {
+      invariant has_all_before(turns, bands, band, round, 0)
+
+      for center in 0..work.centers {
+        invariant has_all_before(turns, bands, band, round, center)
+
+        turns.push(Turn { band, round, center })
+      }
+    }
+  }
+
+  turns.sorted_by(turn => (bands[turn.band].stage, turn.round))
+}
+
+// Whether `turns` has each needed turn that comes before this one, once, and no others.
+spec fn has_all_before(turns: [Turn], bands: [Work], band: Int, round: Int, center: Int) -> Bool {
+  every turn: Turn {
+    is_before = (turn.band, turn.round, turn.center) < (band, round, center)
+    turns.count(each => each == turn) == if is_needed(bands, turn) and is_before { 1 } else { 0 }
+  }
+}
+
+fn summary(bands: [Work]) -> Text {
+  stitching_order(bands).map(turn => "{turn.band}{turn.round}{turn.center}").join(" ")
+}
+
+test "a band is finished before the next stage begins" {
+  bands = [Work { stage: 0, rounds: 2, centers: 2 }, Work { stage: 1, rounds: 1, centers: 3 }]
+  expect summary(bands) == "000 001 010 011 100 101 102"
+}
+
+test "bands that are worked together take turns, until one runs out" {
+  bands = [Work { stage: 0, rounds: 3, centers: 1 }, Work { stage: 0, rounds: 2, centers: 2 }]
+  expect summary(bands) == "000 100 101 010 110 111 020"
+}
