@@ -1,0 +1,45 @@
+// What a maker chooses: the ball, its division and the bands to stitch on it.
+import colors { Color }
+import ./division { Division, Kind }
+import ./length { Microns, PositiveMicrons }
+import ./outline { Figure }
+
+// `wrap` is the color of the bare ball. The bands are in the order that they're begun.
+pub data Pattern {
+  circumference: PositiveMicrons,
+  division: Division,
+  thread_width: PositiveMicrons,
+  wrap: Dye,
+  guides: Dye,
+  bands: List<Band>,
+}
+
+// A color of thread, with the name that the maker gave it.
+pub data Dye { name: Text, color: Color }
+
+pub type RoundCount = Int where it >= 1
+
+// Consecutive rounds of one color.
+pub data Stripe { dye: Dye, rounds: RoundCount }
+pub type Stripes = List<Stripe> where it.size > 0
+
+pub data Band {
+  name: Text,
+  figure: Figure,
+  stripes: Stripes,
+  start: Microns,
+  rounds: RoundCount?,  // If this is none, the band grows until its limit.
+  limit: Kind?,         // If this is none, the limit is the first guide point of any kind.
+  stage: Size,          // Bands of the same stage are worked together.
+}
+
+// The stripes repeat for as long as the band grows. Rounds are counted from 0.
+pub fn Band.dye(self, round: Size) -> Dye {
+  var left = round
+  loop {
+    for stripe in @stripes {
+      if left < stripe.rounds { return stripe.dye }
+      left -= stripe.rounds
+    }
+  }
+}

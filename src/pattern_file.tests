@@ -1,0 +1,107 @@
+const ball = "circumference 28cm\ndivision C8\n"
+const band = "band a\nshape hexagon\naround 6-way\ncolors red\n"
+
+const every_setting = """
+  # A comment.
+  circumference 30.5 cm
+  division c10
+  thread 0.5mm
+  wrap black
+  guides #c0c0c0
+
+  band stars
+    shape pentagon
+    around 10-way
+    toward 4-way
+    colors white*2 crimson
+    start 12mm
+    rounds 9
+    limit 6-way
+
+  band leaves
+    shape diamond
+    around 4-way
+    colors green
+    together
+  """
+
+fn mistake_in(text: Str) -> Text {
+  _ = parse(text) catch mistake { return mistake.message }
+  "no mistake"
+}
+
+test "every setting is read" {
+  parsed = parse(every_setting)
+  expect (parsed.circumference, parsed.division, parsed.thread_width) == (305_000, :c10, 500)
+  expect (parsed.wrap.color.rgba, parsed.guides.color.rgba) == (0x000000ff, 0xc0c0c0ff)
+
+  stars = parsed.bands[0]
+  expect stars.figure == Figure { shape: :pentagon, around: :ten_way, toward: [:four_way] }
+  expect (stars.name, stars.start, stars.rounds, stars.limit) == ("stars", 12_000, 9, :six_way)
+  expect parsed.bands[1].figure.toward == [:ten_way, :six_way]
+  expect parsed.bands[1].stage == stars.stage
+}
+
+test "colors repeat as the band grows" {
+  stars = parse(every_setting).bands[0]
+  expect List.filled_by(7, round => stars.dye(round).name).join(" ")
+    == "white white crimson white white crimson white"
+}
+
+test "settings that are left out have defaults" {
+  parsed = parse(ball + band + band.replace("band a", "band b"))
+  expect parsed.thread_width == 700
+  expect (parsed.bands[0].start, parsed.bands[0].rounds, parsed.bands[0].limit) == (0, none, none)
+  expect parsed.bands[0].stage < parsed.bands[1].stage
+}
+
+test "a file from a Windows editor reads the same" {
+  expect parse("\u{feff}" + every_setting.replace("\n", "\r\n")) == parse(every_setting)
+}
+
+test "a mistake in the ball says what to write" {
+  expect mistake_in("") == "the ball needs a line for 'circumference'"
+  expect mistake_in("circumference 0cm") == "line 1: circumference can't be zero"
+  expect mistake_in("circumference 28")
+    == "line 1: circumference must be a length such as 0.7mm or 28cm, no finer than 0.001mm"
+  expect mistake_in("circumference 28cm\ndivision C6")
+    == "line 2: division must be C8 (octahedron) or C10 (icosahedron)"
+  expect mistake_in(ball + "division C8") == "line 3: division is given twice"
+  expect mistake_in(ball + "thread 0mm") == "line 3: thread can't be zero"
+  expect mistake_in(ball + "wrap transparent")
+    == "line 3: 'transparent' isn't a solid color, such as crimson or #f4a6b8"
+  expect mistake_in(ball + "size 9cm")
+    == "line 3: the ball has no setting 'size', only circumference, division, thread, wrap, guides"
+}
+
+test "a figure has to fit the guide lines" {
+  expect mistake_in(ball + band.replace("6-way", "10-way"))
+    == "line 5: here, around must be 8-way or 6-way or 4-way"
+  expect mistake_in(ball + band.replace("hexagon", "square"))
+    == "line 4: here, shape must be triangle or hexagon"
+  expect mistake_in(ball + band + "toward 4-way")
+    == "line 7: this hexagon has a corner on every guide line, so leave out 'toward'"
+
+  triangle = band.replace("hexagon", "triangle")
+  expect mistake_in(ball + triangle) == "band a needs a line for 'toward'"
+  expect mistake_in(ball + triangle + "toward 6-way")
+    == "line 7: here, toward must be 8-way or 4-way"
+}
+
+test "any other mistake in a band says what to write" {
+  expect mistake_in(ball + "band") == "line 3: a band needs a name of one word"
+  expect mistake_in(ball + band + band) == "line 7: two bands are named a"
+  expect mistake_in(ball + band + "rounds 0")
+    == "line 7: '0' isn't a number of rounds, which starts at 1"
+  expect mistake_in(ball + band.replace("red", "red*"))
+    == "line 6: '' isn't a number of rounds, which starts at 1"
+  expect mistake_in(ball + band.replace("red", "")) == "line 6: colors needs at least one color"
+  expect mistake_in(ball + band + "together")
+    == "line 7: there's no band above to work together with"
+  expect mistake_in(ball + band + "together no") == "line 7: together takes no value"
+}
+
+test "a damaged file is read or refused, without a panic" (position: u16, inserted: Text) {
+  at = Int(position) % every_setting.size
+  _ = mistake_in(every_setting[..at] + inserted + every_setting[at + 1..])
+}
