@@ -1,0 +1,37 @@
+// Patterns that several modules' tests share.
+import ./division { Division }
+import ./pattern_file
+import ./temari { Temari }
+
+// Stitches a pattern whose lines are separated by semicolons.
+pub fn stitched(lines: Str) -> Temari {
+  temari.stitch(pattern_file.parse(lines.replace(";", "\n")))
+}
+
+// On this ball, a millimeter is a degree.
+pub const c8 = "circumference 36cm; division C8; thread 1mm;"
+
+// Every figure that can be stitched. POLE stands for the division's 8-way or 10-way points.
+pub table Motif | on_c8: Str | on_c10: Str | rest: Str {
+  pole_to_six   | "square"   | "pentagon"  | "around POLE; toward 6-way"
+  pole_to_four  | "square"   | "pentagon"  | "around POLE; toward 4-way"
+  pole          | "octagon"  | "decagon"   | "around POLE"
+  six_to_pole   | "triangle" | "triangle"  | "around 6-way; toward POLE"
+  six_to_four   | "triangle" | "triangle"  | "around 6-way; toward 4-way"
+  hexagon       | "hexagon"  | "hexagon"   | "around 6-way"
+  square        | "square"   | "square"    | "around 4-way"
+  diamond       | "diamond"  | "diamond"   | "around 4-way"
+}
+
+pub table Limit | line: Str {
+  first         | ""
+  pole          | "limit POLE"
+  six           | "limit 6-way"
+  four          | "limit 4-way"
+}
+
+// Returns the lines of a band.
+pub fn band(name: Str, division: Division, motif: Motif, limit: Limit) -> Text {
+  shape = if division == :c8 { motif.on_c8 } else { motif.on_c10 }
+  "band {name}; shape {shape}; {motif.rest}; {limit.line};".replace("POLE", division.pole.label)
+}

@@ -1,0 +1,103 @@
+// A finished ball: every thread of a pattern, in the order that it's stitched.
+import math { tau }
+import ./division { Guides, Kind }
+import ./growth { Growth }
+import ./length { Microns }
+import ./order { Turn, Work }
+import ./outline { Outline }
+import ./pattern { Band, Dye, Pattern }
+
+// `layouts` has one item for each of the pattern's bands.
+pub type Temari {
+  pub readonly pattern: Pattern,
+  pub readonly guides: Guides,
+  pub readonly layouts: List<Layout>,
+  pub readonly rings: List<Ring>,
+}
+
+// Where a band goes on this ball, with an outline for each center, and how far it grows.
+pub data Layout { outlines: List<Outline>, limit: Kind, growth: Growth }
+
+// The thread of one turn. It fills the space between two sizes of its outline.
+pub data Ring { turn: Turn, dye: Dye, outline: Outline, inner: F64, outer: F64 }
+
+// A band starts so near its limit, or beyond it, that not one round fits.
+pub data NoRoom { band: Text, limit: Kind, room: Microns }
+
+pub fn stitch(take pattern: Pattern) -> Temari {
+  guides = Guides(pattern.division)
+  layouts = pattern.bands.map(band => lay_out(pattern, guides, band))
+  work = List.filled_by(layouts.size, band => Work {
+    stage: pattern.bands[band].stage,
+    rounds: layouts[band].growth.rounds,
+    centers: layouts[band].outlines.size,
+  })
+
+  rings = order.stitching_order(work).map(turn => ring_for(pattern, layouts[turn.band], turn))
+  Temari { pattern, guides, layouts, rings }
+}
+
+fn lay_out(pattern: Pattern, guides: Guides, band: Band) -> Layout {
+  outlines = guides.centers(band.figure.around).map(center => Outline(guides, band.figure, center))
+
+  // The centers are equivalent, so they all have as much room as the first.
+  kinds = if band.limit is some(kind) { copy [kind][..] } else { copy pattern.division.kinds()[..] }
+  (limit, room) = kinds
+      .map(kind => (kind, whole_microns(pattern, outlines[0].reach(guides, kind))))
+      .min_by(((_, room)) => room)
+    else panic("a division has guide points")
+
+  grown = growth.grow(band.start, pattern.thread_width, room, band.rounds)
+    else fail NoRoom { band: band.name, limit, room }
+  Layout { outlines, limit, growth: grown }
+}
+
+fn ring_for(pattern: Pattern, layout: Layout, turn: Turn) -> Ring {
+  (inner, outer) = layout.growth.edges(turn.round)
+  Ring {
+    turn,
+    dye: pattern.bands[turn.band].dye(turn.round),
+    outline: layout.outlines[turn.center],
+    inner: F64(inner) / radius(pattern),
+    outer: F64(outer) / radius(pattern),
+  }
+}
+
+// This is in microns.
+pub fn radius(pattern: Pattern) -> F64 { F64(pattern.circumference) / tau }
+
+// Rounds down, so that a band can't pass its limit. Rounding error is dropped first, or a round
+// that fits exactly could be lost.
+fn whole_microns(pattern: Pattern, angle: F64) -> Microns {
+  (angle * radius(pattern)).round_to(6).floor().to_int(0, Int.max_value())
+    else panic("a limit is at most a quarter of the circumference away")
+}
+
+// Returns the apothem of a line along the thread: `across` is 0 at its inner edge, and 1 at its
+// outer.
+pub fn Ring.apothem(self, across: F64) -> F64 { @inner + (@outer - @inner) * across }
+
+// Returns the microns of thread that the ring takes.
+pub fn Temari.ring_length(self, ring: Ring) -> F64 {
+  ring.outline.perimeter(ring.apothem(0.5)) * radius(@pattern)
+}
+
+pub fn Temari.band_length(self, band: Size) -> F64 {
+  @rings.sum(ring => if ring.turn.band == band { @ring_length(ring) } else { 0.0 })
+}
+
+// How many microns of one color the ball takes.
+pub data Skein { dye: Dye, length: F64 }
+
+// Lists each color once, in the order that it's first used, beginning with the guide circles.
+pub fn Temari.skeins(self) -> List<Skein> {
+  var skeins = Map<u32, Skein>()
+  guide_length = F64(@guides.circles.size) * F64(@pattern.circumference)
+  skeins[@pattern.guides.color.rgba] = Skein { dye: @pattern.guides, length: guide_length }
+  for ring in @rings {
+    edit skein = skeins.get_or_insert(ring.dye.color.rgba, Skein { dye: ring.dye, length: 0.0 })
+    skein.length += @ring_length(ring)
+  }
+
+  skeins.values()
+}

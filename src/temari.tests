@@ -1,0 +1,74 @@
+import ./division { Division }
+import ./samples { Limit, Motif, c8, stitched }
+import ./sphere { Vector }
+
+const faces = "band faces; shape square; around 8-way; toward 6-way;"
+
+// This goes by the corners of the thread's outer edge, and leaves a margin for touching.
+fn encloses(outline: Outline, apothem: F64, point: Vector) -> Bool {
+  List
+    .filled_by(outline.side_count(), side => outline.ends(side, apothem))
+    .all(((from, to)) => sphere.unit(from.cross(to)).dot(point) > 1e-9)
+}
+
+test "at every center, a band has each round once and stops just short of its limit" {
+  (division, motif, limit) = (each(Division.all), each(Motif.all), each(Limit.all))
+  ball = stitched(
+    "circumference 231mm; division {division.label}; thread 1.9mm;"
+      + samples.band("a", division, motif, limit)
+      + "start 1.3mm; colors red"
+  )
+  band = ball.pattern.bands[0]
+  last_round = ball.layouts[0].growth.rounds
+
+  for center in ball.guides.centers(band.figure.around) {
+    rings = ball.rings.filter(ring => sphere.distance(ring.outline.center, center) < 1e-9)
+    expect rings.size == last_round
+    for round, ring in rings {
+      expect (ring.inner * 231.0 / tau).is_near(1.3 + 1.9 * F64(round), 1e-9)
+      expect (ring.outer * 231.0 / tau).is_near(3.2 + 1.9 * F64(round), 1e-9)
+    }
+
+    limits = ball.guides.points.filter(point => {
+      point.kind == (band.limit else point.kind) and sphere.distance(point.position, center) > 0.01
+    })
+
+    last = rings[rings.size - 1]
+    one_more = last.apothem(2.0)
+    expect not limits.any(point => encloses(last.outline, last.outer, point.position))
+    expect one_more > tau / 4.0
+      or limits.any(point => encloses(last.outline, one_more, point.position))
+  }
+}
+
+test "a round that just touches the limit is stitched, whatever the ball's size" {
+  size = each(1..40)
+  ball = stitched("circumference {size * 8}mm; division C8; thread 1mm; {faces} colors red")
+  expect (ball.layouts[0].growth.rounds, ball.layouts[0].growth.gap()) == (size, 0)
+}
+
+test "a band with no room for a round is refused" {
+  expect stitched("{c8} {faces} colors red; start 44.001mm") fails NoRoom {
+    band: "faces",
+    limit: :six_way,
+    room: 45_000,
+  }
+}
+
+test "a thread along the edges of a cube's face is as long as those edges" {
+  ball = stitched("{c8} {faces} colors red; start 44.5mm; rounds 1; limit 8-way")
+  edge = (1.0 / 3.0).acos().to_degrees() * 1000.0
+  expect ball.band_length(0).is_near(6.0 * 4.0 * edge, 1e-3)
+}
+
+test "each color's length is the sum of its rounds, however it's spelled" {
+  ball = stitched("{c8} guides red; {faces} colors blue #f00*2; start 10mm; rounds 4")
+
+  // A spherical square with apothem a has sides of 2 atan(sin a).
+  round = [10.5, 11.5, 12.5, 13.5].map(a => 48_000.0 * a.to_radians().sin().atan().to_degrees())
+  skeins = ball.skeins()
+  expect skeins.map(skein => skein.dye.name) == ["red", "blue"]
+  expect skeins[0].length.is_near(9.0 * 360_000.0 + round[1] + round[2], 1e-3)
+  expect skeins[1].length.is_near(round[0] + round[3], 1e-3)
+  expect ball.band_length(0).is_near(round.sum(), 1e-3)
+}
