@@ -1,0 +1,55 @@
+// The printed summary of a ball.
+import unicode
+import ./length
+import ./temari { Temari }
+
+pub fn text(ball: Temari) -> Text {
+  ["{title(ball)}\n", bands_table(ball), thread_table(ball)].join("\n")
+}
+
+pub fn title(ball: Temari) -> Text {
+  size = length.in_millimeters(ball.pattern.circumference)
+  thread = length.in_millimeters(ball.pattern.thread_width)
+  "{ball.pattern.division.label} ball, {size} around, in {thread} thread"
+}
+
+// Rounds up to a whole centimeter, so that nobody cuts too little.
+pub fn in_meters(microns: F64) -> Text { "{((microns / 10_000.0).ceil() / 100.0).to_fixed(2)} m" }
+
+// Also gives the round that was asked for, if the limit came first.
+pub fn last_round(ball: Temari, band: Size) -> Text {
+  last = ball.layouts[band].growth.rounds
+  wanted = ball.pattern.bands[band].rounds else last
+  if wanted == last { "{last}" } else { "{last} of {wanted}" }
+}
+
+fn bands_table(ball: Temari) -> Text {
+  var rows: List<List<Text>> = [
+    ["Band", "Shape", "Centers", "Last round", "Limit", "Gap", "Thread"],
+  ]
+  for index, band in ball.pattern.bands {
+    layout = ball.layouts[index]
+    rows.push([
+      band.name,
+      band.figure.shape.name,
+      "{layout.outlines.size} x {band.figure.around.label}",
+      last_round(ball, index),
+      layout.limit.label,
+      length.in_millimeters(layout.growth.gap()),
+      in_meters(ball.band_length(index)),
+    ])
+  }
+
+  unicode.format_table(rows, [:left, :left, :right, :right, :left, :right, :right])
+}
+
+fn thread_table(ball: Temari) -> Text {
+  skeins = ball.skeins()
+  var rows: List<List<Text>> = [["Color", "Thread"]]
+  for skein in skeins { rows.push([skein.dye.name, in_meters(skein.length)]) }
+  rows.push(["Total", in_meters(skeins.sum(skein => skein.length))])
+  unicode.format_table(rows, [:left, :right])
+}
+
+expect in_meters(2_520_000.0) == "2.52 m"
+expect in_meters(2_520_001.0) == "2.53 m"
