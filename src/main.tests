@@ -1,5 +1,5 @@
 // These tests run the real main on a simulated machine.
-import server/scenarios { CommandResult, run_command, write_file }
+import server/scenarios { CommandResult, read_file, run_command, write_file }
 
 const two_bands = """
   circumference 36cm
@@ -51,27 +51,56 @@ fn refusal(exit_code: u8, message: Str) -> CommandResult {
 
 test "the report has each band's last round, and the thread of each color" with scenarios {
   with_pattern(two_bands, () => {
-    expect run_command("pattern") == CommandResult { stdout: two_bands_report }
+    expect run_command("pattern out") == CommandResult { stdout: two_bands_report }
   })
 }
 
 test "a mistake in the pattern exits with 1" with scenarios {
   with_pattern(two_bands.replace("1mm", "0mm"), () => {
-    expect run_command("pattern") == refusal(1, "line 3: thread can't be zero")
+    expect run_command("pattern out") == refusal(1, "line 3: thread can't be zero")
+    expect read_file("out/north.svg") is none
   })
 }
 
 test "a band that starts beyond its limit exits with 1" with scenarios {
   with_pattern(two_bands.replace("32mm", "40mm"), () => {
-    expect run_command("pattern")
+    expect run_command("pattern out")
       == refusal(1, "band squares has no room for a round: it reaches a 4-way point at 35.264 mm")
   })
 }
 
 test "a wrong command line or a missing pattern exits with 2" with scenarios {
   with_pattern(two_bands, () => {
-    expect run_command("absent") == refusal(2, "\"absent\": no such file or folder")
+    expect run_command("absent out") == refusal(2, "\"absent\": no such file or folder")
     expect run_command("").exit_code == 2
     expect run_command("--help").stdout.contains("usage")
+  })
+}
+
+test "each side's view is different, and has the thread lengths" with scenarios {
+  with_pattern(two_bands, () => {
+    expect run_command("pattern out/views").exit_code == 0
+    views = ["north", "equator", "south", "tilted"].filter_map(name => {
+      read_file("out/views/{name}.svg")
+    })
+
+    expect Set.of(views.map(svg => svg.cut_text("<ellipse").1 else "")).size == 4
+    for svg in views {
+      expect [">white<", ">2.78 m<", ">9.85 m<", ">3 of 10<"].all(text => svg.contains(text))
+    }
+  })
+}
+
+test "a band's name can't add markup to a picture" with scenarios {
+  with_pattern(two_bands.replace("squares", "<b>&"), () => {
+    expect run_command("pattern out").exit_code == 0
+    expect read_file("out/north.svg") is some(svg) and svg.contains(">&lt;b&gt;&amp;<")
+  })
+}
+
+test "pictures that can't be saved exit with 3" with scenarios {
+  with_pattern(two_bands, () => {
+    write_file("out", "a file is in the way")
+    expect run_command("pattern out") == refusal(3, "\"out\": it isn't a folder")
   })
 }

@@ -13,10 +13,11 @@ band faces
   colors white crimson
 END
 
-"$PROGRAM" pattern > report
+"$PROGRAM" pattern views > report
 grep -E '^faces +square +6 x 8-way +45 ' report
+grep -q "</svg>" views/north.svg
 
 code=0
-"$PROGRAM" missing 2> error || code=$?
+"$PROGRAM" missing views 2> error || code=$?
 [ "$code" = 2 ]
 grep 'no such file or folder' error

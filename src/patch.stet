@@ -1,0 +1,40 @@
+// Convex pieces of the sphere's surface.
+import math { tau }
+import ./sphere { Vector, tolerance }
+
+// The corners are in order, and are joined by arcs of great circles.
+pub data Patch { corners: List<Vector> }
+
+// Returns the part that's in the hemisphere around `pole`, or none if that part has no area.
+pub fn Patch.clip(self, pole: Vector) -> Patch? {
+  if not @corners.any(corner => corner.dot(pole) > tolerance) { return none }
+
+  var kept = List<Vector>()
+  for index, from in @corners {
+    to = @corners[(index + 1) % @corners.size]
+    (from_height, to_height) = (from.dot(pole), to.dot(pole))
+    if from_height >= -tolerance { kept.push(from) }
+    if min(from_height, to_height) < -tolerance and max(from_height, to_height) > tolerance {
+      kept.push(sphere.unit(from * to_height.abs() + to * from_height.abs()))
+    }
+  }
+
+  Patch { corners: kept }
+}
+
+const belt_patches = 24
+
+// Returns a narrow belt along a great circle.
+pub fn belt(pole: Vector, width: F64) -> List<Patch> {
+  first = pole.unit_perpendicular() else panic("a pole is a unit vector")
+  offset = pole * (width / 2.0).sin()
+  stops = List.filled_by(belt_patches + 1, index => {
+    angle = tau * F64(index) / F64(belt_patches)
+    first * angle.cos() + pole.cross(first) * angle.sin()
+  })
+
+  List.filled_by(belt_patches, index => {
+    (from, to) = (stops[index], stops[index + 1])
+    Patch { corners: [from + offset, from - offset, to - offset, to + offset].map(sphere.unit) }
+  })
+}

@@ -1,0 +1,22 @@
+const x = Vector { x: 1.0, y: 0.0, z: 0.0 }
+const y = Vector { x: 0.0, y: 1.0, z: 0.0 }
+const octant = Patch { corners: [x, y, sphere.north] }
+
+test "a circle through a patch cuts it" {
+  half = octant.clip(sphere.unit(x - y)) else panic("half is left")
+  expect half.corners.size == 3
+  for index, corner in [x, sphere.unit(x + y), sphere.north] {
+    expect sphere.distance(half.corners[index], corner) < 1e-15
+  }
+}
+
+test "a circle along an edge leaves all of a patch, or no sliver of it" {
+  expect octant.clip(x) == octant
+  expect octant.clip(-x) is none
+}
+
+test "a belt is as wide as asked, and lies evenly across its circle" {
+  for part in belt(sphere.north, 0.02) {
+    expect part.corners.map(corner => corner.z.round_to(5)) == [0.01, -0.01, -0.01, 0.01]
+  }
+}

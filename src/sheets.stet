@@ -1,0 +1,96 @@
+// Lays out the SVG files.
+import markup
+import ./camera { Camera }
+import ./division { Kind }
+import ./painting
+import ./report
+import ./sphere { Vector }
+import ./temari { Temari }
+
+pub data Sheet { file_name: Text, svg: Text }
+
+table View | file_name: Str | caption: Str {
+  north    | "north.svg"    | "From the north pole"
+  equator  | "equator.svg"  | "From a 4-way point on the equator"
+  south    | "south.svg"    | "From a 6-way point in the south"
+  tilted   | "tilted.svg"   | "From between the guide points"
+}
+
+pub fn all(ball: Temari) -> List<Sheet> {
+  View.all.map(view => Sheet { file_name: view.file_name, svg: view_sheet(ball, view).xml() })
+}
+
+fn View.camera(self, ball: Temari) -> Camera {
+  Camera.above(match self {
+    :north => sphere.north
+    :equator => nearest_to_height(ball, :four_way, 0.0)
+    :south => nearest_to_height(ball, :six_way, -1.0)
+    :tilted => sphere.unit(Vector { x: 0.8, y: 0.3, z: 0.45 })
+  })
+}
+
+// A height is 1 at the north pole, and -1 at the south.
+fn nearest_to_height(ball: Temari, kind: Kind, height: F64) -> Vector {
+  ball.guides.centers(kind).min_by(point => (point.z - height).abs().round_to(6))
+    else panic("both divisions have 4-way and 6-way points")
+}
+
+const line_height = 30
+
+fn view_sheet(ball: Temari, view: View) -> Html {
+  lines = legend(ball)
+  var placed = List<Html>()
+  for index, line in lines {
+    placed.push("<g transform=\"translate(920 {170 + index * line_height})\">{line}</g>\n")
+  }
+
+  content: Html = """
+    <text x="50" y="88" fill="#766c60">{view.caption}</text>
+    <g transform="translate(460 520)">{painting.paint(ball, view.camera(ball))}</g>
+    {placed}
+    """
+  document(ball, 1300, max(980, 200 + lines.size * line_height), content)
+}
+
+// Returns the lines of the tables of thread lengths and last rounds.
+fn legend(ball: Temari) -> List<Html> {
+  skeins = ball.skeins()
+  var lines: List<Html> = [heading("Color", "Thread")]
+  for skein in skeins {
+    color = painting.hex(skein.dye.color)
+    lines.push("""
+      <circle cx="10" cy="-6" r="10" fill="{color}" stroke="#766c60"/>
+      {entry(30, skein.dye.name, report.in_meters(skein.length))}
+      """)
+  }
+
+  lines.push(entry(30, "Total", report.in_meters(skeins.sum(skein => skein.length))))
+  lines.push("")
+  lines.push(heading("Band", "Last round"))
+  for index, band in ball.pattern.bands {
+    lines.push(entry(0, band.name, report.last_round(ball, index)))
+  }
+
+  lines
+}
+
+fn heading(left: Str, right: Str) -> Html {
+  "<g font-weight=\"bold\">{entry(0, left, right)}</g><path d=\"M0,8H330\" stroke=\"#cfc5b6\"/>"
+}
+
+fn entry(indent: Int, left: Str, right: Str) -> Html {
+  "<text x=\"{indent}\">{left}</text><text x=\"330\" text-anchor=\"end\">{right}</text>"
+}
+
+fn document(ball: Temari, width: Int, height: Int, content: Html) -> Html {
+  """
+    <svg xmlns="http://www.w3.org/2000/svg" viewBox="0 0 {width} {height}"
+      font-family="Georgia, serif" font-size="19" fill="#2e2923">
+    {painting.definitions}
+    <rect width="{width}" height="{height}" fill="#f6f1e7"/>
+    <text x="50" y="58" font-size="28">{report.title(ball)}</text>
+    {content}
+    </svg>
+
+    """
+}
