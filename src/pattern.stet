@@ -3,6 +3,7 @@ import colors { Color }
 import ./division { Division, Kind }
 import ./length { Microns, PositiveMicrons }
 import ./outline { Figure }
+import ./underpass { Underpass }
 
 // `wrap` is the color of the bare ball. The bands are in the order that they're begun.
 pub data Pattern {
@@ -12,6 +13,7 @@ pub data Pattern {
   wrap: Dye,
   guides: Dye,
   bands: List<Band>,
+  underpasses: List<Underpass>,
 }
 
 // A color of thread, with the name that the maker gave it.

@@ -5,13 +5,14 @@ import ./division { Division, Kind }
 import ./length { Microns, PositiveMicrons }
 import ./outline { Figure, Shape }
 import ./pattern { Band, Dye, Pattern, RoundCount, Stripe, Stripes }
+import ./underpass { Style, Underpass }
 
 pub data Mistake { message: Text }
 
 const ball_keywords: List<Text> = ["circumference", "division", "thread", "wrap", "guides"]
 
 const band_keywords: List<Text> = [
-  "shape", "around", "toward", "colors", "start", "rounds", "limit", "together",
+  "shape", "around", "toward", "colors", "start", "rounds", "limit", "together", "under", "weave",
 ]
 
 data Line { number: Int, keyword: Text, value: Text }
@@ -28,9 +29,13 @@ pub fn parse(text: Str) -> Pattern {
   wrap = ball.or_default("wrap", "#1c2541").dye()
   guides = ball.or_default("guides", "goldenrod").dye()
 
-  var bands = List<Band>()
-  for section in sections[1..] { bands.push(section.band(division, bands)) }
-  Pattern { circumference, division, thread_width, wrap, guides, bands }
+  var bands = List<Band>(), underpasses = List<Underpass>()
+  for section in sections[1..] {
+    bands.push(section.band(division, bands))
+    underpasses.append(section.underpasses(bands))
+  }
+
+  Pattern { circumference, division, thread_width, wrap, guides, bands, underpasses }
 }
 
 fn split_sections(text: Str) -> List<Section> {
@@ -111,6 +116,26 @@ fn Section.stage(self, earlier: [Band]) -> Size {
   if not line.value.is_empty() { fail line.mistake("together takes no value") }
   previous = earlier.last() else fail line.mistake("there's no band above to work together with")
   previous.stage
+}
+
+// `bands` ends with this section's own.
+fn Section.underpasses(self, bands: [Band]) -> List<Underpass> {
+  var requests = List<Underpass>()
+  for style in Style.all {
+    line = @find(style.name) else continue
+    if line.value.is_empty() { fail line.mistake("{style.name} needs the name of a band") }
+    for name in line.value.words() {
+      other = bands.find_where(band => band.name == name)
+        else fail line.mistake("'{name}' isn't this band, or one above it")
+      if requests.any(request => request.other == other) {
+        fail line.mistake("this band already passes under {name}")
+      }
+
+      requests.push(Underpass { band: bands.size - 1, other, style })
+    }
+  }
+
+  requests
 }
 
 fn Line.mistake(self, message: Str) -> Mistake { Mistake { message: "line {@number}: {message}" } }

@@ -23,6 +23,8 @@ const every_setting = """
     around 4-way
     colors green
     together
+    under stars
+    weave leaves
   """
 
 fn mistake_in(text: Str) -> Text {
@@ -40,6 +42,10 @@ test "every setting is read" {
   expect (stars.name, stars.start, stars.rounds, stars.limit) == ("stars", 12_000, 9, :six_way)
   expect parsed.bands[1].figure.toward == [:ten_way, :six_way]
   expect parsed.bands[1].stage == stars.stage
+  expect parsed.underpasses == [
+    Underpass { band: 1, other: 0, style: :under },
+    Underpass { band: 1, other: 1, style: :weave },
+  ]
 }
 
 test "colors repeat as the band grows" {
@@ -99,6 +105,12 @@ test "any other mistake in a band says what to write" {
   expect mistake_in(ball + band + "together")
     == "line 7: there's no band above to work together with"
   expect mistake_in(ball + band + "together no") == "line 7: together takes no value"
+}
+
+test "an underpass has to name a band that's begun, once" {
+  expect mistake_in(ball + band + "under") == "line 7: under needs the name of a band"
+  expect mistake_in(ball + band + "weave b") == "line 7: 'b' isn't this band, or one above it"
+  expect mistake_in(ball + band + "under a\nweave a") == "line 8: this band already passes under a"
 }
 
 test "a damaged file is read or refused, without a panic" (position: u16, inserted: Text) {

@@ -1,0 +1,56 @@
+// Decides which of two threads lies on top where they meet.
+
+pub type Style =
+  | under  // The band's thread passes under the other's wherever they meet.
+  // Each passes under the other on its way into the other's polygon, and over on its way out.
+  | weave
+
+// The maker's request that `band` pass under `other`, which may be the same band at other centers.
+pub data Underpass { band: Size, other: Size, style: Style }
+
+// Whether a thread of the band `later` passes under one of the band `earlier` that's already on the
+// ball. `is_entering` says whether it's heading into the earlier thread's polygon.
+pub fn passes_under(requests: [Underpass], later: Size, earlier: Size, is_entering: Bool) -> Bool {
+  // Later thread lies on top, unless an underpass was requested between these two bands.
+  claim if result {
+    any request in requests {
+      (request.band == later and request.other == earlier)
+        or (request.style == :weave and request.band == earlier and request.other == later)
+    }
+  }
+
+  // A request is never ignored.
+  claim every request in requests {
+    if request.band == later and request.other == earlier {
+      if request.style == :under or is_entering { result }
+    }
+  }
+
+  requests.has(Underpass { band: later, other: earlier, style: :under })
+    or (is_entering and are_woven(requests, later, earlier))
+}
+
+fn are_woven(requests: [Underpass], a: Size, b: Size) -> Bool {
+  requests.has(Underpass { band: a, other: b, style: :weave })
+    or requests.has(Underpass { band: b, other: a, style: :weave })
+}
+
+// Where two polygons cross, one is entering as the other leaves. If they're woven, the same one is
+// on top whichever was stitched first, so two bands that grow together link cleanly.
+pub proof fn weaving_ignores_the_order(requests: [Underpass], a: Size, b: Size, a_enters: Bool) {
+  require requests.has(Underpass { band: a, other: b, style: :weave })
+  require not requests.has(Underpass { band: a, other: b, style: :under })
+  require not requests.has(Underpass { band: b, other: a, style: :under })
+
+  claim passes_under(requests, a, b, a_enters) == a_enters
+  claim passes_under(requests, b, a, not a_enters) == not a_enters
+}
+
+test "a request doesn't affect other bands" {
+  requests = [Underpass { band: 2, other: 0, style: :under }]
+  is_entering = each(false, true)
+  expect passes_under(requests, 2, 0, is_entering)
+  expect not passes_under(requests, 0, 2, is_entering)
+  expect not passes_under(requests, 2, 1, is_entering)
+  expect not passes_under(requests, 2, 2, is_entering)
+}
