@@ -2,6 +2,7 @@
 import colors { Color }
 import markup
 import ./camera { Camera }
+import ./layering { Piece }
 import ./patch { Patch }
 import ./temari { Ring, Temari }
 
@@ -30,9 +31,10 @@ pub const definitions: Html = """
   </defs>
   """
 
-// Paints the threads in stitching order, so that later ones lie over earlier ones.
-pub fn paint(ball: Temari, lens: Camera) -> Html {
-  threads = ball.rings.flat_map(ring => paint_ring(ring, lens))
+// Paints each ring's exposed pieces in stitching order, so that later ones lie over earlier ones.
+pub fn paint(ball: Temari, exposed: [List<Piece>], lens: Camera) -> Html {
+  var threads = List<Html>()
+  for index, pieces in exposed { threads.append(paint_ring(ball.rings[index], pieces, lens)) }
   """
     <ellipse cx="20" cy="{camera.radius}" rx="320" ry="42" fill="url(#shadow)"/>
     <circle r="{camera.radius}" fill="{hex(ball.pattern.wrap.color)}"/>
@@ -51,14 +53,9 @@ fn paint_guides(ball: Temari, lens: Camera) -> List<Html> {
   })
 }
 
-fn paint_ring(ring: Ring, lens: Camera) -> List<Html> {
+fn paint_ring(ring: Ring, pieces: [Piece], lens: Camera) -> List<Html> {
   Strip.all.flat_map(strip => {
-    var patches = List<Patch>()
-    for side in 0..ring.outline.side_count() {
-      if strip.part_of(ring.footprint(side), ring, side) is some(part) { patches.push(part) }
-    }
-
-    fill(patches, strip.tint(ring.dye.color), lens)
+    fill(pieces.filter_map(piece => strip.part_of(piece, ring)), strip.tint(ring.dye.color), lens)
   })
 }
 
@@ -69,9 +66,9 @@ fn fill(patches: [Patch], color: Color, lens: Camera) -> List<Html> {
   ["<path fill=\"{hex(color)}\" d=\"{path}\"/>\n"]
 }
 
-fn Strip.part_of(self, thread: Patch, ring: Ring, side: Size) -> Patch? {
-  outside_inner_edge = try thread.clip(-ring.outline.pole(side, ring.apothem(@from)))
-  outside_inner_edge.clip(ring.outline.pole(side, ring.apothem(@to)))
+fn Strip.part_of(self, piece: Piece, ring: Ring) -> Patch? {
+  outside_inner_edge = try piece.patch.clip(-ring.outline.pole(piece.side, ring.apothem(@from)))
+  outside_inner_edge.clip(ring.outline.pole(piece.side, ring.apothem(@to)))
 }
 
 fn Strip.tint(self, color: Color) -> Color {

@@ -7,7 +7,7 @@ pub data Patch { corners: List<Vector> }
 
 // Returns the part that's in the hemisphere around `pole`, or none if that part has no area.
 pub fn Patch.clip(self, pole: Vector) -> Patch? {
-  if not @corners.any(corner => corner.dot(pole) > tolerance) { return none }
+  if @is_outside(pole) { return none }
 
   var kept = List<Vector>()
   for index, from in @corners {
@@ -20,6 +20,27 @@ pub fn Patch.clip(self, pole: Vector) -> Patch? {
   }
 
   Patch { corners: kept }
+}
+
+fn Patch.is_outside(self, pole: Vector) -> Bool {
+  @corners.all(corner => corner.dot(pole) <= tolerance)
+}
+
+// A quick test that the patch misses the region where the hemispheres around `bounds` overlap. It
+// may be false for a near miss.
+pub fn Patch.is_clear_of(self, bounds: [Vector]) -> Bool { bounds.any(pole => @is_outside(pole)) }
+
+// Cuts out the region where the hemispheres around `bounds` overlap, and returns what's left.
+pub fn Patch.without(self, bounds: [Vector]) -> List<Patch> {
+  if @is_clear_of(bounds) { return [self] }
+
+  var left = List<Patch>(), inside = copy self
+  for pole in bounds {
+    if inside.clip(-pole) is some(part) { left.push(part) }
+    inside = inside.clip(pole) else return [self]
+  }
+
+  left
 }
 
 const belt_patches = 24

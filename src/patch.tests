@@ -15,6 +15,13 @@ test "a circle along an edge leaves all of a patch, or no sliver of it" {
   expect octant.clip(-x) is none
 }
 
+test "cutting out a stripe leaves a patch on each side of it" {
+  stripe = [sphere.unit(x * 2.0 - y), sphere.unit(y * 2.0 - x)]
+  expect octant.without(stripe).size == 2
+  expect octant.without([-x, y]) == [octant]
+  expect octant.without([x, y]).is_empty()
+}
+
 test "a belt is as wide as asked, and lies evenly across its circle" {
   for part in belt(sphere.north, 0.02) {
     expect part.corners.map(corner => corner.z.round_to(5)) == [0.01, -0.01, -0.01, 0.01]

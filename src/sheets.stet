@@ -2,6 +2,7 @@
 import markup
 import ./camera { Camera }
 import ./division { Kind }
+import ./layering { Piece }
 import ./painting
 import ./report
 import ./sphere { Vector }
@@ -17,7 +18,10 @@ table View | file_name: Str | caption: Str {
 }
 
 pub fn all(ball: Temari) -> List<Sheet> {
-  View.all.map(view => Sheet { file_name: view.file_name, svg: view_sheet(ball, view).xml() })
+  exposed = layering.exposed_pieces(ball)
+  View.all.map(view => {
+    Sheet { file_name: view.file_name, svg: view_sheet(ball, exposed, view).xml() }
+  })
 }
 
 fn View.camera(self, ball: Temari) -> Camera {
@@ -37,7 +41,7 @@ fn nearest_to_height(ball: Temari, kind: Kind, height: F64) -> Vector {
 
 const line_height = 30
 
-fn view_sheet(ball: Temari, view: View) -> Html {
+fn view_sheet(ball: Temari, exposed: [List<Piece>], view: View) -> Html {
   lines = legend(ball)
   var placed = List<Html>()
   for index, line in lines {
@@ -46,7 +50,7 @@ fn view_sheet(ball: Temari, view: View) -> Html {
 
   content: Html = """
     <text x="50" y="88" fill="#766c60">{view.caption}</text>
-    <g transform="translate(460 520)">{painting.paint(ball, view.camera(ball))}</g>
+    <g transform="translate(460 520)">{painting.paint(ball, exposed, view.camera(ball))}</g>
     {placed}
     """
   document(ball, 1300, max(980, 200 + lines.size * line_height), content)

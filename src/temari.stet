@@ -5,7 +5,6 @@ import ./growth { Growth }
 import ./length { Microns }
 import ./order { Turn, Work }
 import ./outline { Outline }
-import ./patch { Patch }
 import ./pattern { Band, Dye, Pattern }
 
 // `layouts` has one item for each of the pattern's bands.
@@ -77,13 +76,6 @@ fn whole_microns(pattern: Pattern, angle: F64) -> Microns {
 // Returns the apothem of a line along the thread: `across` is 0 at its inner edge, and 1 at its
 // outer.
 pub fn Ring.apothem(self, across: F64) -> F64 { @inner + (@outer - @inner) * across }
-
-// Returns the surface that one side's thread covers.
-pub fn Ring.footprint(self, side: Size) -> Patch {
-  (inner_from, inner_to) = @outline.ends(side, @inner)
-  (outer_from, outer_to) = @outline.ends(side, @outer)
-  Patch { corners: [inner_from, outer_from, outer_to, inner_to] }
-}
 
 // Returns the microns of thread that the ring takes.
 pub fn Temari.ring_length(self, ring: Ring) -> F64 {
