@@ -3,7 +3,7 @@ import ./patch { Patch }
 import ./sphere { Vector }
 import ./strand { Strand }
 import ./temari { Ring, Temari }
-import ./underpass
+import ./underpass { Underpass }
 
 // A part of one side of a ring.
 pub data Piece { side: Size, patch: Patch }
@@ -12,7 +12,33 @@ pub data Piece { side: Size, patch: Patch }
 // passes under earlier thread. Painting these in order gives the ball at any stage.
 pub fn exposed_pieces(ball: Temari) -> List<List<Piece>> {
   laid = ball.rings.map(lay)
-  List.filled_by(laid.size, index => exposed(ball, laid[index], laid[..index]))
+  List.filled_by(laid.size, index => exposed(ball.pattern.underpasses, laid[index], laid[..index]))
+}
+
+// How many times the thread of one band crosses over and under thread of a band that's already on
+// the ball. That may be the same band, around other centers.
+pub data Crossings { later: Size, earlier: Size, over: Int = 0, under: Int = 0 }
+
+// Lists the pairs of bands that cross, in the pattern's order.
+pub fn count_crossings(ball: Temari) -> List<Crossings> {
+  laid = ball.rings.map(lay)
+  var pairs = Map<(Size, Size), Crossings>()
+  for index, ring in laid {
+    later = ring.band
+    ring.each_pairing(laid[..index], (side, other, earlier) => {
+      thread = ring.strands[side]
+      if thread.crosses(other) {
+        edit pair = pairs.get_or_insert((later, earlier), Crossings { later, earlier })
+        if underpass.passes_under(ball.pattern.underpasses, later, earlier, thread.enters(other)) {
+          pair.under += 1
+        } else {
+          pair.over += 1
+        }
+      }
+    })
+  }
+
+  pairs.values().sorted_by(pair => (pair.later, pair.earlier))
 }
 
 // A ring, with what's needed to compare it with many others. No part of it is farther from its
@@ -33,20 +59,25 @@ fn Laid.may_overlap(self, other: Laid) -> Bool {
   if apart == 0.0 { @band != other.band } else { apart < @extent + other.extent }
 }
 
-fn exposed(ball: Temari, ring: Laid, earlier_rings: [Laid]) -> List<Piece> {
-  requests = ball.pattern.underpasses[..]
-  var sides: List<List<Patch>> = ring.strands.map(side => copy [side.footprint][..])
+// Visits each side of the ring with each earlier strand that it may meet, and that strand's band.
+fn Laid.each_pairing(self, earlier_rings: [Laid], visit: fn(Size, Strand, Size)) {
   for earlier in earlier_rings {
-    if not ring.may_overlap(earlier) { continue }
-    for side, thread in ring.strands {
-      for other in earlier.strands {
-        if underpass.passes_under(requests, ring.band, earlier.band, thread.enters(other))
-            and not thread.footprint.is_clear_of(other.bounds) {
-          sides[side] = sides[side].flat_map(part => part.without(other.bounds))
-        }
-      }
+    if not @may_overlap(earlier) { continue }
+    for side in 0..@strands.size {
+      for other in earlier.strands { visit(side, other, earlier.band) }
     }
   }
+}
+
+fn exposed(requests: [Underpass], ring: Laid, earlier_rings: [Laid]) -> List<Piece> {
+  var sides: List<List<Patch>> = ring.strands.map(side => copy [side.footprint][..])
+  ring.each_pairing(earlier_rings, (side, other, other_band) => {
+    thread = ring.strands[side]
+    if underpass.passes_under(requests, ring.band, other_band, thread.enters(other))
+        and not thread.footprint.is_clear_of(other.bounds) {
+      sides[side] = sides[side].flat_map(part => part.without(other.bounds))
+    }
+  })
 
   var pieces = List<Piece>()
   for side, patches in sides {

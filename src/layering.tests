@@ -1,5 +1,6 @@
 import random
 import ./division { Division }
+import ./samples { c8, stitched }
 import ./stack_model { BandChoice }
 
 fn contains(part: Patch, spot: Vector) -> Bool {
@@ -25,4 +26,61 @@ test "the last piece at any spot is of the thread that a needle would leave on t
     expect pieces.find_last_where(ring => ring.any(piece => contains(piece.patch, spot)))
       == stack_model.top_ring(ball, spot)
   }
+}
+
+// The corners of these squares pass the twelve 4-way points. At each, two squares cross twice.
+const squares = "shape square; around 8-way; toward 4-way; limit 6-way; start 40mm; colors red;"
+
+test "neighbors of one band cross over each other, unless an underpass is requested" {
+  (request, over, under) = each(("", 216, 0), ("under a", 0, 216), ("weave a", 108, 108))
+  expect count_crossings(stitched("{c8} band a; {squares} rounds 3; {request}"))
+    == [Crossings { later: 0, earlier: 0, over, under }]
+}
+
+test "bands that are worked together each lie over the other's earlier rounds" {
+  // These two squares make a star, with 8 crossings at each of 6 centers.
+  star = "shape square; around 8-way; start 20mm; rounds 2; colors red;"
+  bands = "band a; {star} toward 4-way; band b; {star} toward 6-way;"
+  expect count_crossings(stitched("{c8} {bands}"))
+    == [Crossings { later: 1, earlier: 0, over: 192 }]
+  expect count_crossings(stitched("{c8} {bands} together"))
+    == [Crossings { later: 0, earlier: 1, over: 48 }, Crossings { later: 1, earlier: 0, over: 144 }]
+}
+
+test "a band that's stitched along another covers it without crossing it" {
+  hexagons = "shape hexagon; around 6-way; rounds 3; colors red;"
+  ball = stitched("{c8} band a; {hexagons} band b; {hexagons}")
+  expect count_crossings(ball).is_empty()
+  expect exposed_pieces(ball).all(pieces => pieces.size == 6)
+
+  hidden = exposed_pieces(stitched("{c8} band a; {hexagons} band b; {hexagons} under a"))
+  expect hidden[24..].all(pieces => pieces.is_empty())
+}
+
+fn is_on_arc(point: Vector, from: Vector, to: Vector) -> Bool {
+  from.cross(point).dot(point.cross(to)) > 0.0
+    and point.dot(from + to) > 0.0
+    and min(sphere.distance(point, from), sphere.distance(point, to)) > 1e-8
+}
+
+test "every crossing is counted" (division: Division, choices: [BandChoice; 3]) {
+  set_time_limit(120s)
+  ball = stack_model.ball_of(division, choices)
+  arcs = ball.rings.flat_map(ring => {
+    List.filled_by(ring.outline.side_count(), side => ring.outline.ends(side, ring.apothem(0.5)))
+  })
+
+  var expected = 0
+  for index, (from, to) in arcs {
+    for (other_from, other_to) in arcs[..index] {
+      axis = from.cross(to).cross(other_from.cross(other_to))
+      if axis.length() < 1e-12 { continue }
+      meeting = sphere.unit(axis)
+      expected += [meeting, -meeting].count(point => {
+        is_on_arc(point, from, to) and is_on_arc(point, other_from, other_to)
+      })
+    }
+  }
+
+  expect count_crossings(ball).sum(pair => pair.over + pair.under) == expected
 }

@@ -30,6 +30,8 @@ const two_bands_report = """
   squares    square    6 x 8-way     3 of 10  4-way  0.264 mm  4.17 m
   triangles  triangle  8 x 6-way           2  4-way  2.471 mm  2.45 m
 
+  No threads cross.
+
   Color      Thread
   goldenrod  3.24 m
   white      2.78 m
@@ -53,6 +55,22 @@ test "the report has each band's last round, and the thread of each color" with 
   with_pattern(two_bands, () => {
     expect run_command("pattern out") == CommandResult { stdout: two_bands_report }
   })
+}
+
+test "the report counts the crossings of bands that overlap" with scenarios {
+  with_pattern(
+    two_bands.replace(
+      "toward 4-way\n  colors crimson",
+      "toward 8-way\n  colors red\n  under squares",
+    ),
+    () => {
+      // Each of 8 triangles has 3 corners that poke out through a square, in 2 rounds against 3.
+      expect run_command("pattern out").stdout.contains("""
+        Later thread  Earlier thread  Crosses over  Passes under
+        triangles     squares                    0           288
+        """)
+    },
+  )
 }
 
 test "a mistake in the pattern exits with 1" with scenarios {

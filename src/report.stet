@@ -1,10 +1,11 @@
 // The printed summary of a ball.
 import unicode
+import ./layering
 import ./length
 import ./temari { Temari }
 
 pub fn text(ball: Temari) -> Text {
-  ["{title(ball)}\n", bands_table(ball), thread_table(ball)].join("\n")
+  ["{title(ball)}\n", bands_table(ball), crossings_table(ball), thread_table(ball)].join("\n")
 }
 
 pub fn title(ball: Temari) -> Text {
@@ -41,6 +42,19 @@ fn bands_table(ball: Temari) -> Text {
   }
 
   unicode.format_table(rows, [:left, :left, :right, :right, :left, :right, :right])
+}
+
+fn crossings_table(ball: Temari) -> Text {
+  pairs = layering.count_crossings(ball)
+  if pairs.is_empty() { return "No threads cross.\n" }
+
+  bands = ball.pattern.bands
+  var rows: List<List<Text>> = [["Later thread", "Earlier thread", "Crosses over", "Passes under"]]
+  for pair in pairs {
+    rows.push([bands[pair.later].name, bands[pair.earlier].name, "{pair.over}", "{pair.under}"])
+  }
+
+  unicode.format_table(rows, [:left, :left, :right, :right])
 }
 
 fn thread_table(ball: Temari) -> Text {

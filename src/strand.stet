@@ -32,3 +32,17 @@ pub fn strands_of(ring: Ring) -> List<Strand> {
 // Whether this strand heads toward the inside of the other's polygon. One that runs alongside
 // doesn't.
 pub fn Strand.enters(self, other: Strand) -> Bool { (@to - @from).dot(other.pole) > tolerance }
+
+// Whether the two threads' middles cross. Those that only touch, or lie along each other, don't.
+pub fn Strand.crosses(self, other: Strand) -> Bool {
+  // If both passed inward, or both outward, they'd be doing so on opposite sides of the ball.
+  @passage(other.pole) * other.passage(@pole) == -1
+}
+
+// Returns 1 if the strand passes into the hemisphere around `pole`, -1 if it passes out, or else 0.
+fn Strand.passage(self, pole: Vector) -> Int {
+  (start, end) = (@from.dot(pole), @to.dot(pole))
+  if start < -tolerance and end > tolerance { return 1 }
+  if start > tolerance and end < -tolerance { return -1 }
+  0
+}
