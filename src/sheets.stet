@@ -19,9 +19,11 @@ table View | file_name: Str | caption: Str {
 
 pub fn all(ball: Temari) -> List<Sheet> {
   exposed = layering.exposed_pieces(ball)
-  View.all.map(view => {
+  views = View.all.map(view => {
     Sheet { file_name: view.file_name, svg: view_sheet(ball, exposed, view).xml() }
   })
+
+  views + [Sheet { file_name: "layers.svg", svg: layers_sheet(ball, exposed).xml() }]
 }
 
 fn View.camera(self, ball: Temari) -> Camera {
@@ -84,6 +86,55 @@ fn heading(left: Str, right: Str) -> Html {
 
 fn entry(indent: Int, left: Str, right: Str) -> Html {
   "<text x=\"{indent}\">{left}</text><text x=\"330\" text-anchor=\"end\">{right}</text>"
+}
+
+const frame_columns = 4
+const max_frames = 8
+const frame_width = 400
+const frame_height = 450
+
+// Shows the ball as it's worked, from the bare guide circles to the last color.
+fn layers_sheet(ball: Temari, exposed: [List<Piece>]) -> Html {
+  lens = View.tilted.camera(ball)
+  var frames = List<Html>()
+  for index, ring_count in spread(color_changes(ball), max_frames) {
+    x = 230 + index % frame_columns * frame_width
+    y = 300 + index / frame_columns * frame_height
+    frames.push("""
+      <g transform="translate({x} {y})">
+      <g transform="scale(0.44)">{painting.paint(ball, exposed[..ring_count], lens)}</g>
+      <text y="222" text-anchor="middle">{frame_caption(ball, ring_count)}</text>
+      </g>
+      """)
+  }
+
+  content: Html = "<text x=\"50\" y=\"88\" fill=\"#766c60\">How the colors build up</text>{frames}"
+  rows = frames.size.ceil_div(frame_columns)
+  document(ball, 60 + frame_columns * frame_width, 120 + rows * frame_height, content)
+}
+
+// Returns how many rings are on the ball each time that the maker changes color or band, including
+// at the start and the end.
+fn color_changes(ball: Temari) -> List<Size> {
+  var counts: List<Size> = [0]
+  for run in ball.rings.chunks_by(ring => (ring.turn.band, ring.dye.color.rgba)) {
+    counts.push(counts[counts.size - 1] + run.size)
+  }
+
+  counts
+}
+
+// Picks at most `limit` items, evenly from the first to the last.
+fn spread(items: [Size], limit: Size) -> List<Size> {
+  require limit >= 2
+
+  if items.size <= limit { return copy items }
+  List.filled_by(limit, index => items[index * (items.size - 1) / (limit - 1)])
+}
+
+fn frame_caption(ball: Temari, ring_count: Size) -> Text {
+  last = ball.rings[..ring_count].last() else return "Guide circles"
+  "After {ball.pattern.bands[last.turn.band].name}, round {last.turn.round + 1}"
 }
 
 fn document(ball: Temari, width: Int, height: Int, content: Html) -> Html {
