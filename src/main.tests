@@ -122,3 +122,22 @@ test "pictures that can't be saved exit with 3" with scenarios {
     expect run_command("pattern out") == refusal(3, "\"out\": it isn't a folder")
   })
 }
+
+test "a thread that's far thicker than the ball doesn't stop the drawing" with scenarios {
+  with_pattern("circumference 0.001mm\ndivision C8\nthread 900000000000000cm", () => {
+    expect run_command("pattern out").exit_code == 0
+  })
+}
+
+test "the finest thread is stitched, and one that's lost in rounding error is refused"
+    with scenarios {
+  rest = "division C10\nthread 0.001mm\nband a\nshape hexagon\naround 6-way\ncolors red\nrounds 2"
+  with_pattern("circumference 10000cm\n{rest}", () => {
+    expect run_command("pattern out").exit_code == 0
+    for size in ["10000.0001cm", "900000000000000cm"] {
+      write_file("pattern", "circumference {size}\n{rest}")
+      expect run_command("pattern out")
+        == refusal(1, "the thread is too fine to tell its edges apart on a ball this large")
+    }
+  })
+}

@@ -48,7 +48,7 @@ const belt_patches = 24
 // Returns a narrow belt along a great circle.
 pub fn belt(pole: Vector, width: F64) -> List<Patch> {
   first = pole.unit_perpendicular() else panic("a pole is a unit vector")
-  offset = pole * (width / 2.0).sin()
+  offset = pole * (width / 2.0).atan()  // This stays small, however thick the thread.
   stops = List.filled_by(belt_patches + 1, index => {
     angle = tau * F64(index) / F64(belt_patches)
     first * angle.cos() + pole.cross(first) * angle.sin()

@@ -15,6 +15,9 @@ const band_keywords: List<Text> = [
   "shape", "around", "toward", "colors", "start", "rounds", "limit", "together", "under", "weave",
 ]
 
+// Beyond this, a thread's width would be lost in sphere.tolerance.
+const max_threads_around = 100_000_000
+
 data Line { number: Int, keyword: Text, value: Text }
 
 // The lines of the ball, which has no heading, or of one band.
@@ -26,6 +29,10 @@ pub fn parse(text: Str) -> Pattern {
   circumference = ball.required("circumference").positive_length()
   division = ball.required("division").division()
   thread_width = ball.or_default("thread", "0.7mm").positive_length()
+  if circumference.ceil_div(thread_width) > max_threads_around {
+    fail Mistake { message: "the thread is too fine to tell its edges apart on a ball this large" }
+  }
+
   wrap = ball.or_default("wrap", "#1c2541").dye()
   guides = ball.or_default("guides", "goldenrod").dye()
 
