@@ -1,5 +1,6 @@
 // temari PATTERN FOLDER
 import cli
+import error
 import io
 import system
 import ./length
@@ -31,9 +32,18 @@ fn describe(problem: NoRoom) -> Text {
   "band {problem.band} has no room for a round: it reaches a {problem.limit.label} point at {room}"
 }
 
-fn save_pictures(ball: Temari, folder: Path) {
+// Replaces earlier pictures, but not a pattern that has a picture's name.
+fn save_pictures(ball: Temari, folder: Path, pattern_path: Path) {
   io.make_folders(folder)
-  for sheet in sheets.all(ball) { io.save("{folder}/{sheet.file_name}", sheet.svg) }
+  pictures = sheets.all(ball)
+  for sheet in pictures {
+    path: Path = "{folder}/{sheet.file_name}"
+    if io.is_same_file(path, pattern_path) {
+      fail error.other("a picture would replace the pattern")
+    }
+  }
+
+  for sheet in pictures { io.save("{folder}/{sheet.file_name}", sheet.svg) }
 }
 
 fn main() -> u8 {
@@ -41,7 +51,10 @@ fn main() -> u8 {
   text = io.read_text(options.pattern.path()) catch e { return complain(:bad_input, "{e}") }
   pattern = pattern_file.parse(text) catch e { return complain(:bad_pattern, e.message) }
   ball = temari.stitch(pattern) catch e { return complain(:bad_pattern, describe(e)) }
-  save_pictures(ball, options.folder.path()) catch e { return complain(:lost_output, "{e}") }
+  save_pictures(ball, options.folder.path(), options.pattern.path()) catch e {
+    return complain(:lost_output, "{e}")
+  }
+
   io.write_stdout(report.text(ball)) catch e { return complain(:lost_output, "{e}") }
   0
 }

@@ -141,3 +141,12 @@ test "the finest thread is stitched, and one that's lost in rounding error is re
     }
   })
 }
+
+test "a picture never replaces the pattern" with scenarios {
+  with_pattern(two_bands, () => {
+    write_file("layers.svg", two_bands)
+    expect run_command("layers.svg .") == refusal(3, "a picture would replace the pattern")
+    expect read_file("layers.svg") == two_bands
+    expect read_file("north.svg") is none
+  })
+}
