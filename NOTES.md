@@ -15,3 +15,21 @@
 4. The last round that I'm told is the last round that's stitched.
 5. Each round lies one thread outside the one before it, with its corners on the guide circles.
 6. The thread lengths add up all that's stitched, so I don't buy too little.
+
+## Other rules
+- A band may touch its limit, but not pass it. One with no room for a single round is a mistake in
+  the pattern, and nothing is saved.
+- Within a round, centers are stitched from north to south, and then eastward.
+- A side follows a great circle, so a round is a full thread wide at the middle of each side, and is
+  packed a little tighter toward the corners.
+- The guide circles lie under every band, and their thread is in the lengths by color. The wrap isn't.
+- Lengths are rounded up to a centimeter, each by itself, so the rows may add up to a little more than
+  the total. Two spellings of one color are one row.
+- A crossing is counted where the middles of two threads cross, and by those two threads alone, even
+  if a third takes one of them lower. Threads that only touch, or lie along each other, aren't counted.
+- In a weave, a side that runs alongside the other, and heads neither in nor out, lies on top.
+- layers.svg has a frame for each change of color or band. If that makes more than eight, it shows
+  eight that are evenly spread, from the bare guides to the finished ball.
+- Pictures replace those of the same name in the folder, unless that file is the pattern itself.
+- A length can't be finer than 0.001 mm, nor a thread finer than a hundred-millionth of the
+  circumference, where its overlaps would be lost in rounding error.
