@@ -29,11 +29,7 @@ pub fn stitching_order(bands: [Work]) -> List<Turn> {
 
   var turns = List<Turn>()
   for band, work in bands {
-    invariant has_all_before(turns, bands, band, 0, 0)
-
     for round in 0..work.rounds {
-      invariant has_all_before(turns, bands, band, round, 0)
-
       for center in 0..work.centers {
         invariant has_all_before(turns, bands, band, round, center)
 
