@@ -77,7 +77,8 @@ Proved:
   band never goes back to an earlier round. Finding the centers is only tested.
 - Each round starts one thread farther out than the last, and no thread's outer edge is beyond the
   distance to the limit. A band has no more rounds than you asked for, and has fewer only if the next
-  wouldn't fit. Measuring the distance to the limit is only tested.
+  wouldn't fit. Measuring the distance to the limit, and placing the rounds on the ball, is only
+  tested.
 - The rule for two threads puts the later on top, unless an underpass was requested between their
   bands, and never ignores a request. Woven threads have the same one on top whichever came first.
   Finding where threads meet and which way they're heading, and drawing that, is only tested.
