@@ -12,12 +12,27 @@ spec fn is_needed(bands: [Work], turn: Turn) -> Bool {
     and turn.center < bands[turn.band].centers
 }
 
-// Stages are finished one by one. Within a stage, the bands take turns to add a round, and a round
-// visits all of its band's centers.
+// Whether the maker takes turn `a` before turn `b`. Stages are finished one by one. Within a stage,
+// the bands take turns to add a round, and a round visits all of its band's centers.
+pub spec fn comes_before(a: Turn, a_stage: Int, b: Turn, b_stage: Int) -> Bool {
+  if a_stage != b_stage { return a_stage < b_stage }
+  if a.round != b.round { return a.round < b.round }
+  if a.band != b.band { return a.band < b.band }
+  a.center < b.center
+}
+
 pub fn stitching_order(bands: [Work]) -> List<Turn> {
   // Each center is stitched exactly once per round, and nothing else is stitched.
   claim every turn: Turn {
     result.count(each => each == turn) == if is_needed(bands, turn) { 1 } else { 0 }
+  }
+
+  // This leaves only one order that the turns can be in.
+  claim every later in 0..result.size {
+    every earlier in 0..later {
+      (a, b) = (result[earlier], result[later])
+      comes_before(a, bands[a.band].stage, b, bands[b.band].stage)
+    }
   }
 
   // No band goes back to an earlier round.
@@ -32,6 +47,11 @@ pub fn stitching_order(bands: [Work]) -> List<Turn> {
     for round in 0..work.rounds {
       for center in 0..work.centers {
         invariant has_all_before(turns, bands, band, round, center)
+        invariant every turn in turns {
+          (turn.band, turn.round, turn.center) < (band, round, center)
+        }
+
+        invariant is_band_by_band(turns)
 
         turns.push(Turn { band, round, center })
       }
@@ -46,6 +66,16 @@ spec fn has_all_before(turns: [Turn], bands: [Work], band: Int, round: Int, cent
   every turn: Turn {
     is_before = (turn.band, turn.round, turn.center) < (band, round, center)
     turns.count(each => each == turn) == if is_needed(bands, turn) and is_before { 1 } else { 0 }
+  }
+}
+
+// The sort is stable, so turns of the same stage and round stay in this order.
+spec fn is_band_by_band(turns: [Turn]) -> Bool {
+  every later in 0..turns.size {
+    every earlier in 0..later {
+      (a, b) = (turns[earlier], turns[later])
+      (a.band, a.round, a.center) < (b.band, b.round, b.center)
+    }
   }
 }
 
