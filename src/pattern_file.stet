@@ -23,8 +23,13 @@ data Line { number: Int, keyword: Text, value: Text }
 // The lines of the ball, which has no heading, or of one band.
 data Section { heading: Line?, lines: List<Line> = [] }
 
-pub fn parse(text: Str) -> Pattern {
-  sections = split_sections(text)
+pub fn parse(text: Str) -> Pattern { pattern_of(split_sections(text)) }
+
+// The first section is the ball's, and each of the others is a band's.
+fn pattern_of(sections: [Section]) -> Pattern {
+  claim if succeeds { result.bands.size == sections.size - 1 }
+  claim if succeeds { has_stages_as_written(result.bands, sections[1..]) }
+
   ball = sections[0]
   circumference = ball.required("circumference").positive_length()
   division = ball.required("division").division()
@@ -37,12 +42,27 @@ pub fn parse(text: Str) -> Pattern {
   guides = ball.or_default("guides", "goldenrod").dye()
 
   var bands = List<Band>(), underpasses = List<Underpass>()
-  for section in sections[1..] {
+  for index, section in sections[1..] {
+    invariant bands.size == index and has_stages_as_written(bands, sections[1..])
+    invariant every band in bands { band.stage < index }
+
     bands.push(section.band(division, bands))
     underpasses.append(section.underpasses(bands))
   }
 
   Pattern { circumference, division, thread_width, wrap, guides, bands, underpasses }
+}
+
+// A band that says `together` is in the same stage as the band above it, however many are already
+// in that stage. Any other band waits for all of those above it.
+spec fn has_stages_as_written(bands: [Band], sections: [Section]) -> Bool {
+  bands.size <= sections.size and every index in 1..bands.size {
+    if any line in sections[index].lines { line.keyword == "together" } {
+      bands[index].stage == bands[index - 1].stage
+    } else {
+      every above in 0..index { bands[above].stage < bands[index].stage }
+    }
+  }
 }
 
 fn split_sections(text: Str) -> List<Section> {

@@ -72,3 +72,22 @@ test "each color's length is the sum of its rounds, however it's spelled" {
   expect skeins[1].length.is_near(round[0] + round[3], 1e-3)
   expect ball.band_length(0).is_near(round.sum(), 1e-3)
 }
+
+test "any number of bands in a row can be worked together" {
+  (togethers, expected) = each(
+    ("", "a a b b c c d d"),
+    ("b c", "a b c a b c d d"),
+    ("c d", "a a b c d b c d"),
+    ("b d", "a b a b c d c d"),
+    ("b c d", "a b c d a b c d"),
+  )
+
+  bands = ["a", "b", "c", "d"].map(name => {
+    line = if togethers.contains(name) { "together;" } else { "" }
+    "{faces.replace("faces", name)} colors red; rounds 2; {line}"
+  })
+
+  ball = stitched(c8 + bands.join(""))
+  rounds = ball.rings.filter(ring => ring.turn.center == 0)
+  expect rounds.map(ring => ball.pattern.bands[ring.turn.band].name).join(" ") == expected
+}
