@@ -45,7 +45,11 @@ pub fn Growth.edges(self, round: Size) -> (Microns, Microns) {
 }
 
 // Returns the distance that's left between the last round and the limit.
-pub fn Growth.gap(self) -> Microns { @room - @edges(@rounds - 1).1 }
+pub fn Growth.gap(self) -> Microns {
+  claim @start + @rounds * @thread_width + result == @room
+
+  @room - @edges(@rounds - 1).1
+}
 
 test "a band may touch its limit, but not pass it" {
   expect grow(1000, 500, 3000, none)?.rounds == 4

@@ -19,7 +19,15 @@ pub fn in_meters(microns: F64) -> Text { "{((microns / 10_000.0).ceil() / 100.0)
 
 // Also gives the round that was asked for, if the limit came first.
 pub fn last_round(ball: Temari, band: Size) -> Text {
-  last = ball.layouts[band].growth.rounds
+  require band < ball.layouts.size
+  claim result
+    == if ball.pattern.bands[band].rounds is some(asked) and asked > ball.last_round(band) {
+      "{ball.last_round(band)} of {asked}"
+    } else {
+      "{ball.last_round(band)}"
+    }
+
+  last = ball.last_round(band)
   wanted = ball.pattern.bands[band].rounds else last
   if wanted == last { "{last}" } else { "{last} of {wanted}" }
 }

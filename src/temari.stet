@@ -14,6 +14,20 @@ pub type Temari {
   pub readonly layouts: List<Layout>,
   pub readonly rings: List<Ring>,
 }
+  claim @layouts.size == @pattern.bands.size
+  claim every band, layout in @layouts { is_grown_as_asked(@pattern, @pattern.bands[band], layout) }
+  claim every layout in @layouts { Size.of(layout.growth.rounds) is not none }
+
+  // Each center has exactly one ring in each round, and there are no other rings.
+  claim every turn: Turn {
+    @rings.count(ring => ring.turn == turn) == if has_turn(@layouts, turn) { 1 } else { 0 }
+  }
+
+  claim every ring in @rings {
+    has_turn(@layouts, ring.turn) and is_in_place(@pattern, @layouts[ring.turn.band], ring)
+  }
+
+  claim is_in_stitching_order(@pattern.bands, @rings)
 
 // Where a band goes on this ball, with an outline for each center, and how far it grows.
 pub data Layout { outlines: List<Outline>, limit: Kind, growth: Growth }
@@ -24,7 +38,46 @@ pub data Ring { turn: Turn, dye: Dye, outline: Outline, inner: F64, outer: F64 }
 // A band starts so near its limit, or beyond it, that not one round fits.
 pub data NoRoom { band: Text, limit: Kind, room: Microns }
 
+// The band starts where it was asked to, and has the rounds that were asked for, or all that fit.
+spec fn is_grown_as_asked(pattern: Pattern, band: Band, layout: Layout) -> Bool {
+  grown = layout.growth
+  is_full = band.start + (grown.rounds + 1) * pattern.thread_width > grown.room
+  layout.outlines.size > 0
+    and grown.start == band.start
+    and grown.thread_width == pattern.thread_width
+    and grown.rounds <= (band.rounds else grown.rounds)
+    and (band.rounds == grown.rounds or is_full)
+}
+
+spec fn has_turn(layouts: [Layout], turn: Turn) -> Bool {
+  turn.band < layouts.size
+    and turn.round < layouts[turn.band].growth.rounds
+    and turn.center < layouts[turn.band].outlines.size
+}
+
+// The ring goes around its turn's center, between its round's edges.
+spec fn is_in_place(pattern: Pattern, layout: Layout, ring: Ring) -> Bool {
+  ring.turn.round < layout.growth.rounds
+    and ring.turn.center < layout.outlines.size
+    and identical(ring.outline, layout.outlines[ring.turn.center])
+    and identical(ring.inner, F64(layout.growth.edges(ring.turn.round).0) / radius(pattern))
+    and identical(ring.outer, F64(layout.growth.edges(ring.turn.round).1) / radius(pattern))
+}
+
+spec fn is_in_stitching_order(bands: [Band], rings: [Ring]) -> Bool {
+  every later in 0..rings.size {
+    every earlier in 0..later {
+      (a, b) = (rings[earlier].turn, rings[later].turn)
+      a.band < bands.size
+        and b.band < bands.size
+        and order.comes_before(a, bands[a.band].stage, b, bands[b.band].stage)
+    }
+  }
+}
+
 pub fn stitch(take pattern: Pattern) -> Temari {
+  claim if succeeds { identical(result.pattern, pattern) }
+
   guides = Guides(pattern.division)
   layouts = pattern.bands.map(band => lay_out(pattern, guides, band))
   work = List.filled_by(layouts.size, band => Work {
@@ -38,6 +91,8 @@ pub fn stitch(take pattern: Pattern) -> Temari {
 }
 
 fn lay_out(pattern: Pattern, guides: Guides, band: Band) -> Layout {
+  claim if succeeds { is_grown_as_asked(pattern, band, result) }
+
   outlines = guides.centers(band.figure.around).map(center => Outline(guides, band.figure, center))
 
   // The centers are equivalent, so they all have as much room as the first.
@@ -53,6 +108,8 @@ fn lay_out(pattern: Pattern, guides: Guides, band: Band) -> Layout {
 }
 
 fn ring_for(pattern: Pattern, layout: Layout, turn: Turn) -> Ring {
+  claim result.turn == turn and is_in_place(pattern, layout, result)
+
   (inner, outer) = layout.growth.edges(turn.round)
   Ring {
     turn,
@@ -76,6 +133,21 @@ fn whole_microns(pattern: Pattern, angle: F64) -> Microns {
 // Returns the apothem of a line along the thread: `across` is 0 at its inner edge, and 1 at its
 // outer.
 pub fn Ring.apothem(self, across: F64) -> F64 { @inner + (@outer - @inner) * across }
+
+// Returns the number of a band's last round, counting from 1.
+pub fn Temari.last_round(self, band: Size) -> Int {
+  require band < @layouts.size
+
+  // That round is stitched, and no later one is.
+  claim any ring in @rings { ring.turn.band == band and ring.turn.round + 1 == result }
+  claim every ring in @rings {
+    if ring.turn.band == band { ring.turn.round < result }
+  }
+
+  spec last = Turn { band, round: @layouts[band].growth.rounds - 1, center: 0 }
+  prove @rings.count(ring => ring.turn == last) == 1
+  @layouts[band].growth.rounds
+}
 
 // Returns the microns of thread that the ring takes.
 pub fn Temari.ring_length(self, ring: Ring) -> F64 {
