@@ -1,3 +1,5 @@
+import ./solids
+
 fn census(division: Division) -> List<Int> {
   guides = Guides(division)
   [guides.circles.size] + division.kinds().map(kind => guides.centers(kind).size)
@@ -51,4 +53,20 @@ test "centers run from north to south, and then eastward" {
     (0.0, -1.0, 0.0),
     (0.0, 0.0, -1.0),
   ]
+}
+
+test "the centers of every kind are the solid's, in the order that they're stitched" {
+  (division, kind) = (each(Division.all), each(Kind.all))
+  (found, expected) = (Guides(division).centers(kind), solids.points(division, kind))
+  expect found.size == expected.size
+  for index, center in found { expect (center - expected[index]).length() < 1e-12 }
+}
+
+test "the guide circles are the solid's mirror planes" {
+  division = each(Division.all)
+  (found, expected) = (Guides(division).circles, solids.circles(division))
+  expect found.size == expected.size
+  for pole in expected {
+    expect found.count(circle => circle.dot(pole).abs().is_near(1.0, 1e-12)) == 1
+  }
 }
