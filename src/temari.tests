@@ -1,4 +1,6 @@
 import ./division { Division }
+import ./maker
+import ./plans { BandPlan, Plan }
 import ./samples { Limit, Motif, c8, stitched }
 import ./sphere { Vector }
 
@@ -90,4 +92,39 @@ test "any number of bands in a row can be worked together" {
   ball = stitched(c8 + bands.join(""))
   rounds = ball.rings.filter(ring => ring.turn.center == 0)
   expect rounds.map(ring => ball.pattern.bands[ring.turn.band].name).join(" ") == expected
+}
+
+fn expect_the_makers_rings(plan: Plan) {
+  (ball, laps) = (stitched(plan.file()), maker.stitch(plan))
+  expect ball.rings.size == laps.size
+  for index, lap in laps {
+    ring = ball.rings[index]
+    expect (ring.turn.band, ring.turn.round) == (lap.band, lap.round)
+    expect ring.dye.color == plans.dye(lap.band, lap.round)
+    expect ring.inner.is_near(lap.inner, 1e-12) and ring.outer.is_near(lap.outer, 1e-12)
+    expect ball.ring_length(ring).is_near(lap.length(plan), 1e-3)
+
+    // The two may begin at different corners.
+    sides = lap.middles()
+    expect ring.outline.side_count() == sides.size
+    for side in 0..sides.size {
+      (from, to) = ring.outline.ends(side, ring.apothem(0.5))
+      expect sides.any(ends => (ends.0 - from).length() + (ends.1 - to).length() < 1e-9)
+    }
+  }
+}
+
+test "every figure is stitched as a maker would, out to every limit" {
+  band = BandPlan { motif: each(Motif.all), limit: each(Limit.all), start: 1300 }
+  expect_the_makers_rings(Plan { division: each(Division.all), bands: [band] })
+}
+
+test "bands of different lengths are stitched in a maker's order, whichever are together" {
+  bands: List<BandPlan> = [
+    BandPlan { motif: :pole, rounds: 2 },
+    BandPlan { motif: :diamond, rounds: 1, is_together: each(false, true) },
+    BandPlan { motif: :hexagon, start: 4000, is_together: each(false, true) },
+    BandPlan { motif: :pole_to_six, rounds: 4, is_together: each(false, true) },
+  ]
+  expect_the_makers_rings(Plan { division: each(Division.all), bands })
 }
