@@ -1,5 +1,7 @@
 import random
 import ./division { Division }
+import ./maker
+import ./plans { Plan }
 import ./samples { c8, stitched }
 import ./stack_model { BandChoice }
 
@@ -18,13 +20,13 @@ test "the last piece at any spot is of the thread that a needle would leave on t
   seed: u64,
 ) {
   set_time_limit(120s)
-  ball = stack_model.ball_of(division, choices)
-  pieces = exposed_pieces(ball)
+  plan = stack_model.plan_of(division, choices)
+  (pieces, laps) = (exposed_pieces(stitched(plan.file())), maker.stitch(plan))
   var rng = random.new(seed)
   for _ in 0..40 {
     spot = stack_model.random_spot(edit rng)
     expect pieces.find_last_where(ring => ring.any(piece => contains(piece.patch, spot)))
-      == stack_model.top_ring(ball, spot)
+      == stack_model.top_thread(plan, laps, spot)?.lap
   }
 }
 
@@ -63,24 +65,43 @@ fn is_on_arc(point: Vector, from: Vector, to: Vector) -> Bool {
     and min(sphere.distance(point, from), sphere.distance(point, to)) > 1e-8
 }
 
-test "every crossing is counted" (division: Division, choices: [BandChoice; 3]) {
-  set_time_limit(120s)
-  ball = stack_model.ball_of(division, choices)
-  arcs = ball.rings.flat_map(ring => {
-    List.filled_by(ring.outline.side_count(), side => ring.outline.ends(side, ring.apothem(0.5)))
+// One side of a lap, along the middle of its thread.
+data Arc { band: Size, from: Vector, to: Vector, pole: Vector }
+
+// Finds the very point where each two sides cross, and which way the later is heading there.
+fn crossings_by_hand(plan: Plan) -> List<Crossings> {
+  arcs = maker.stitch(plan).flat_map(lap => {
+    lap.middles().map(((from, to)) => Arc { band: lap.band, from, to, pole: from.cross(to) })
   })
 
-  var expected = 0
-  for index, (from, to) in arcs {
-    for (other_from, other_to) in arcs[..index] {
-      axis = from.cross(to).cross(other_from.cross(other_to))
+  bands = plan.bands.size
+  var pairs = List.filled_by(bands * bands, n => Crossings { later: n / bands, earlier: n % bands })
+  for index, arc in arcs {
+    for other in arcs[..index] {
+      axis = arc.pole.cross(other.pole)
       if axis.length() < 1e-12 { continue }
-      meeting = sphere.unit(axis)
-      expected += [meeting, -meeting].count(point => {
-        is_on_arc(point, from, to) and is_on_arc(point, other_from, other_to)
-      })
+      for point in [sphere.unit(axis), -sphere.unit(axis)] {
+        if is_on_arc(point, arc.from, arc.to) and is_on_arc(point, other.from, other.to) {
+          is_inbound = arc.pole.cross(point).dot(other.pole) > 0.0
+          edit pair = pairs[arc.band * bands + other.band]
+          if stack_model.is_asked_under(plan, arc.band, other.band, is_inbound) {
+            pair.under += 1
+          } else {
+            pair.over += 1
+          }
+        }
+      }
     }
   }
 
-  expect count_crossings(ball).sum(pair => pair.over + pair.under) == expected
+  pairs.filter(pair => pair.over + pair.under > 0)
+}
+
+test "every crossing is counted, for the right bands, and as over or under" (
+  division: Division,
+  choices: [BandChoice; 3],
+) {
+  set_time_limit(120s)
+  plan = stack_model.plan_of(division, choices)
+  expect count_crossings(stitched(plan.file())) == crossings_by_hand(plan)
 }

@@ -1,6 +1,9 @@
 import random
 import vectors { Vec2, vec2 }
 import ./division { Division }
+import ./maker { Lap }
+import ./plans { Plan }
+import ./samples { stitched }
 import ./sphere { Vector }
 import ./stack_model { BandChoice }
 
@@ -57,9 +60,10 @@ fn Region.contains(self, pixel: Pixel) -> Bool {
 }
 
 // The camera is on the x axis.
-fn top_ring_at(ball: Temari, pixel: Pixel) -> Size? {
+fn top_lap_at(plan: Plan, laps: [Lap], pixel: Pixel) -> Size? {
   flat = pixel / 400.0
-  stack_model.top_ring(ball, Vector { x: (1.0 - flat.dot(flat)).sqrt(), y: flat.x, z: -flat.y })
+  spot = Vector { x: (1.0 - flat.dot(flat)).sqrt(), y: flat.x, z: -flat.y }
+  stack_model.top_thread(plan, laps, spot)?.lap
 }
 
 test "the SVG shows the color of the thread that a needle would leave on top" (
@@ -68,21 +72,21 @@ test "the SVG shows the color of the thread that a needle would leave on top" (
   seed: u64,
 ) {
   set_time_limit(120s)
-  ball = stack_model.ball_of(division, choices)
+  plan = stack_model.plan_of(division, choices)
+  (ball, laps) = (stitched(plan.file()), maker.stitch(plan))
   lens = Camera.above(Vector { x: 1.0, y: 0.0, z: 0.0 })
   regions = read_regions(paint(ball, layering.exposed_pieces(ball), lens).text())
   var rng = random.new(seed)
   for _ in 0..20 {
     pixel = vec2(rng.float() - 0.5, rng.float() - 0.5) * 550.0
-    top = top_ring_at(ball, pixel)
+    top = top_lap_at(plan, laps, pixel)
 
     // Coordinates are rounded, so a thread's very edge may go either way.
     nearby = [vec2(0.5, 0.5), vec2(0.5, -0.5), vec2(-0.5, 0.5), vec2(-0.5, -0.5)]
-    if nearby.any(offset => top_ring_at(ball, pixel + offset) != top) { continue }
+    if nearby.any(offset => top_lap_at(plan, laps, pixel + offset) != top) { continue }
 
     shown = regions.last_where(region => region.contains(pixel))?.color
-    dye = if top is some(index) { ball.rings[index].dye } else { ball.pattern.guides }
-    expect Strip.all.any(strip => shown == hex(strip.tint(dye.color)))
-      or (top is none and shown is none)
+    dye = top.map(index => plans.dye(laps[index].band, laps[index].round)) else plans.guides
+    expect Strip.all.any(strip => shown == hex(strip.tint(dye))) or (top is none and shown is none)
   }
 }
