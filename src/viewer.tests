@@ -1,0 +1,174 @@
+// Reads an SVG as a viewer would, to find the color at a pixel and where each text is. It panics at
+// any element or attribute that it doesn't know, since that might change the picture.
+import vectors { Vec2, vec2 }
+
+pub type Pixel = Vec2<F64>
+
+// A closed part of a path, with the corners of a box around it.
+data Border { points: List<Pixel>, low: Pixel, high: Pixel }
+
+type Area = disk(Pixel, F64) | path(List<Border>)
+data Fill { color: Text, area: Area }
+pub data Label { text: Text, at: Pixel }
+
+// Everything is in the page's own pixels, after any transforms.
+pub type Picture {
+  pub readonly size: Pixel = vec2(0.0, 0.0),
+  pub readonly labels: List<Label> = [],
+  fills: List<Fill> = [],
+}
+
+data Transform { offset: Pixel, scale: F64 }
+
+fn Transform.apply(self, point: Pixel) -> Pixel { @offset + point * @scale }
+
+// Adds a transform such as "translate(1 2) scale(3)" inside this one.
+fn Transform.then(self, text: Str) -> Transform {
+  var inner = self
+  for step in text.split(')').filter(step => not step.is_empty()) {
+    (name, some(arguments)) = step.trim().cut('(') else panic("expected a transform")
+    match name {
+      "translate" => inner.offset = inner.apply(read_pixel(arguments.replace(" ", ",")))
+      "scale" => inner.scale *= number(arguments)
+      else => panic("unknown transform")
+    }
+  }
+
+  inner
+}
+
+const known_attributes = "xmlns viewBox font-family font-size font-weight text-anchor fill stroke"
+  + " transform d x y cx cy r rx ry width height"
+
+data Tag { name: Text, attributes: Map<Text, Text> }
+
+fn read_tag(source: Str) -> Tag {
+  (name, rest) = source.cut(' ')
+  var attributes = Map<Text, Text>()
+  for pair in (rest else "").split('"').list().chunks(2) {
+    [before, value] = pair else continue
+    key = before.trim().trim_suffix("=")
+    if not known_attributes.words().has(key) { panic("unknown attribute") }
+    attributes[key] = value
+  }
+
+  Tag { name, attributes }
+}
+
+fn Tag.text(self, key: Str) -> Text { @attributes.get(key) else "" }
+
+fn Tag.number(self, key: Str) -> F64 { number(@attributes.get(key) else "0") }
+
+pub fn open(svg: Str) -> Picture {
+  (before_definitions, rest) = svg.cut_text("<defs>")
+  drawn = "{before_definitions}{(rest else "").cut_text("</defs>").1 else ""}"
+  var picture = Picture {}
+  var groups: List<Transform> = [Transform { offset: vec2(0.0, 0.0), scale: 1.0 }]
+  for part in drawn.split('<') {
+    (source, some(text)) = part.cut('>') else continue
+    tag = read_tag(source)
+    place = groups[groups.size - 1].then(tag.text("transform"))
+    match tag.name {
+      "g" => groups.push(place)
+      "/g" => groups.truncate(groups.size - 1)
+      "/text" | "/svg" => {}
+      else => picture.add(tag, text, place)
+    }
+  }
+
+  picture
+}
+
+fn Picture.add(edit self, tag: Tag, text: Str, place: Transform) {
+  color = tag.text("fill")
+  if color.starts_with("url(") { return }  // Shadows and highlights only tint what's below them.
+  match tag.name {
+    "svg" => @size = read_pixel(tag.text("viewBox").trim_prefix("0 0 ").replace(" ", ","))
+    "text" => @labels.push(Label { text, at: place.apply(vec2(tag.number("x"), tag.number("y"))) })
+    "circle" => {
+      center = place.apply(vec2(tag.number("cx"), tag.number("cy")))
+      @fills.push(Fill { color, area: :disk(center, tag.number("r") * place.scale) })
+    }
+    "path" => if not color.is_empty() {
+      parts = tag.text("d").replace("Z", "").split('M').filter(part => not part.is_empty())
+      @fills.push(Fill { color, area: :path(parts.map(part => read_border(part, place))) })
+    }
+    "rect" => if not @fills.is_empty() { panic("only the background is a rectangle") }
+    else => panic("unknown element")
+  }
+}
+
+fn number(text: Str) -> F64 { text.to_float() else panic("expected a number") }
+
+fn read_pixel(text: Str) -> Pixel {
+  (x, some(y)) = text.cut(',') else panic("expected X,Y")
+  vec2(number(x), number(y))
+}
+
+fn read_border(path: Str, place: Transform) -> Border {
+  var points = List<Pixel>()
+  for step in path.replace("Q", "L").split('L') {
+    (first, second) = step.cut(' ')
+    next = place.apply(read_pixel(first))
+    if second is some(end) {
+      (from, to) = (points[points.size - 1], place.apply(read_pixel(end)))
+      for t in [0.125, 0.25, 0.375, 0.5, 0.625, 0.75, 0.875, 1.0] {
+        points.push(from.mix(next, t).mix(next.mix(to, t), t))
+      }
+    } else {
+      points.push(next)
+    }
+  }
+
+  var low = points[0], high = points[0]
+  for point in points {
+    low = low.min(point)
+    high = high.max(point)
+  }
+
+  Border { points, low, high }
+}
+
+// Counts how often the border goes around the pixel, with a sign for its direction.
+fn Border.winding(self, pixel: Pixel) -> Int {
+  if not (@low.x <= pixel.x <= @high.x and @low.y <= pixel.y <= @high.y) { return 0 }
+
+  var turns = 0
+  for index, from in @points {
+    to = @points[(index + 1) % @points.size]
+    if (from.y > pixel.y) != (to.y > pixel.y)
+        and from.mix(to, (pixel.y - from.y) / (to.y - from.y)).x > pixel.x {
+      turns += if to.y > from.y { 1 } else { -1 }
+    }
+  }
+
+  turns
+}
+
+// Returns none where the background shows.
+pub fn Picture.color_at(self, pixel: Pixel) -> Text? {
+  top = try @fills.last_where(fill => match fill.area {
+    :disk(center, radius) => (pixel - center).length() < radius
+    :path(borders) => borders.sum(border => border.winding(pixel)) != 0
+  })
+
+  top.color
+}
+
+// Returns the texts of each line of the page.
+pub fn Picture.lines(self) -> List<Text> {
+  in_order = @labels.sorted_by(label => (label.at.y, label.at.x))
+  in_order
+    .chunks_by(label => label.at.y.bits())
+    .map(line => line.map(label => label.text).join(" | "))
+}
+
+test "later shapes cover earlier ones, wherever their groups put them" {
+  picture = open(
+    `<g transform="translate(10 0) scale(2)"><circle r="3" fill="red"/>`
+      + `<path fill="blue" d="M0,0L2,0L0,2Z"/></g><text x="1" y="2">a</text>`
+  )
+  expect [9.0, 11.0, 15.0, 17.0].map(x => picture.color_at(vec2(x, 1.0)) else "nothing")
+    == ["red", "blue", "red", "nothing"]
+  expect picture.labels == [Label { text: "a", at: vec2(1.0, 2.0) }]
+}
