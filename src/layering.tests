@@ -30,6 +30,11 @@ test "the last piece at any spot is of the thread that a needle would leave on t
   }
 }
 
+test "the tangled plan cuts rings into many pieces, as the tests of its pictures need" {
+  pieces = exposed_pieces(stitched(stack_model.tangled_plan(each(Division.all)).file()))
+  expect pieces.any(ring => ring.size > 24)
+}
+
 // The corners of these squares pass the twelve 4-way points. At each, two squares cross twice.
 const squares = "shape square; around 8-way; toward 4-way; limit 6-way; start 40mm; colors red;"
 

@@ -1,5 +1,12 @@
 // These tests run the real main on a simulated machine.
+import vectors { vec2 }
 import server/scenarios { CommandResult, read_file, run_command, write_file }
+import ./division { Division }
+import ./maker
+import ./plans { Plan }
+import ./stack_model { BandChoice }
+import ./view_model { Side, Sight }
+import ./viewer { Picture }
 
 const two_bands = """
   circumference 36cm
@@ -149,4 +156,48 @@ test "a picture never replaces the pattern" with scenarios {
     expect read_file("layers.svg") == two_bands
     expect read_file("north.svg") is none
   })
+}
+
+// Runs the command on a plan, and passes on its report.
+fn after_stitching(plan: Plan, scene: fn(Str)) {
+  with_pattern(plan.file(), () => {
+    run = run_command("pattern out")
+    expect (run.exit_code, run.stderr) == (0, "")
+    scene(run.stdout)
+  })
+}
+
+fn saved_picture(name: Str) -> Picture {
+  viewer.open(read_file("out/{name}.svg") else panic("the picture is saved"))
+}
+
+// Compares each saved view with the model, on a grid with this many rows of pixels.
+fn expect_true_views(plan: Plan, rows: Size) {
+  laps = maker.stitch(plan)
+  after_stitching(plan, _ => {
+    for side in Side.all {
+      picture = saved_picture(side.name)
+      sight = Sight { eye: side.eye(plan.division), middle: vec2(460.0, 520.0), radius: 400.0 }
+      expect picture.size.x >= 860.0 and picture.size.y >= 920.0
+      expect picture.lines().has(side.caption)
+      expect (side, view_model.wrong_pixels(picture, sight, plan, laps, rows)) == (side, [])
+    }
+  })
+}
+
+test "every saved view of a bare ball has all of its guide circles" with scenarios {
+  expect_true_views(Plan { division: each(Division.all) }, 60)
+}
+
+test "every saved view of a tangled ball shows the thread that's on top" with scenarios {
+  set_time_limit(120s)
+  expect_true_views(stack_model.tangled_plan(each(Division.all)), 50)
+}
+
+test "every saved view of any ball shows the thread that's on top" (
+  division: Division,
+  choices: [BandChoice; 3],
+) with scenarios {
+  set_time_limit(120s)
+  expect_true_views(stack_model.plan_of(division, choices), 12)
 }

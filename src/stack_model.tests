@@ -80,3 +80,22 @@ pub fn plan_of(division: Division, choices: [BandChoice; 3]) -> Plan {
 
   plan
 }
+
+// Bands that grow far past their neighbors and pass under them, which cuts some rings into dozens
+// of pieces. The first three are worked together, and the limit stops the last one early.
+pub fn tangled_plan(division: Division) -> Plan {
+  bands: List<BandPlan> = [
+    BandPlan { motif: :pole_to_four, limit: :six, start: 14_000, weave: [0] },
+    BandPlan {
+      motif: :hexagon,
+      limit: :pole,
+      start: 9000,
+      rounds: 2,
+      is_together: true,
+      weave: [0],
+    },
+    BandPlan { motif: :diamond, start: 3000, rounds: 3, is_together: true, weave: [1] },
+    BandPlan { motif: :pole, limit: :pole, start: 26_000, rounds: 20, under: [1, 2], weave: [3] },
+  ]
+  Plan { division, circumference: 200_000, thread: 1500, bands }
+}

@@ -1,0 +1,89 @@
+// What a picture of a plan should show at each pixel, by the models of a maker and a needle.
+import colors { Color }
+import vectors { vec2 }
+import ./division { Division }
+import ./maker { Lap }
+import ./plans { Plan }
+import ./solids
+import ./sphere { Vector }
+import ./stack_model
+import ./viewer { Picture, Pixel }
+
+// Where the ball is on the page, and the point on it that faces the viewer.
+pub data Sight { eye: Vector, middle: Pixel, radius: F64 }
+
+pub table Side | caption: Str {
+  north        | "From the north pole"
+  equator      | "From a 4-way point on the equator"
+  south        | "From a 6-way point in the south"
+  tilted       | "From between the guide points"
+}
+
+pub fn Side.eye(self, division: Division) -> Vector {
+  eye: Vector? = match self {
+    :north => Vector { x: 0.0, y: 0.0, z: 1.0 }
+    :equator => solids.points(division, :four_way).first_where(point => point.z == 0.0)
+    :south => solids.points(division, :six_way).min_by(point => point.z.round_to(6))
+    :tilted => sphere.unit(Vector { x: 0.8, y: 0.3, z: 0.45 })
+  }
+
+  eye else panic("both solids have such a point")
+}
+
+// Returns the spot on the ball that's at a pixel. North is up, or from above the pole, the
+// meridian of longitude 0 runs down.
+fn Sight.spot_at(self, pixel: Pixel) -> Vector? {
+  flat = (pixel - @middle) / @radius
+  if flat.length() >= 1.0 { return none }
+  longitude = @eye.y.atan2(@eye.x)
+  east = Vector { x: -longitude.sin(), y: longitude.cos(), z: 0.0 }
+  east * flat.x + east.cross(@eye) * flat.y + @eye * (1.0 - flat.dot(flat)).sqrt()
+}
+
+// Whether `shown` is right for a thread of this dye, `across` of the way from one edge to the
+// other. Its edges have to be dark, since only that shows which of two threads of one color is on
+// top.
+fn is_thread(shown: Color, dye: Color, across: F64) -> Bool {
+  (seen, plain) = (shown.to_oklab(), dye.to_oklab())
+  if vec2(seen.1 - plain.1, seen.2 - plain.2).length() > 0.01 { return false }
+
+  from_edge = min(across, 1.0 - across)
+  darkening = plain.0 - seen.0
+  if from_edge < 0.1 { return 0.05 < darkening < 0.2 }
+  if 0.2 < from_edge < 0.3 { return shown == dye }
+  -0.1 < darkening < if from_edge <= 0.2 { 0.2 } else { 0.01 }
+}
+
+fn is_right(shown: Text?, plan: Plan, laps: [Lap], spot: Vector?) -> Bool {
+  point = spot else return shown is none
+  color = colors.parse(shown else "") else return false
+  if stack_model.top_thread(plan, laps, point) is some(thread) {
+    return is_thread(color, plans.dye(thread.band, laps[thread.lap].round), thread.across)
+  }
+
+  to_guide = solids.circles(plan.division).map(pole => point.dot(pole).abs().asin()).min()
+  across = 0.5 + (to_guide else panic("there are guide circles")) / plan.angle(plan.thread)
+  if across < 1.0 { is_thread(color, plans.guides, across) } else { color == plans.wrap }
+}
+
+// Compares the picture with these laps, on a grid of pixels over the ball and just past its rim.
+// Coordinates are rounded, so a pixel only counts as wrong if those right beside it are too.
+pub fn wrong_pixels(
+  picture: Picture,
+  sight: Sight,
+  plan: Plan,
+  laps: [Lap],
+  rows: Size,
+) -> List<Pixel> {
+  nudges = [vec2(0.0, 0.0), vec2(0.3, 0.2), vec2(-0.2, 0.3), vec2(-0.3, -0.2), vec2(0.2, -0.3)]
+  grid = List.filled_by(rows * rows, index => {
+    cell = vec2(F64(index % rows) + 0.37, F64(index / rows) + 0.61) / F64(rows)
+    sight.middle + (cell * 2.04 - vec2(1.02, 1.02)) * sight.radius
+  })
+
+  grid.filter(pixel => {
+    not nudges.any(nudge => {
+      is_right(picture.color_at(pixel + nudge), plan, laps, sight.spot_at(pixel + nudge))
+    })
+  })
+}
