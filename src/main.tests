@@ -201,3 +201,44 @@ test "every saved view of any ball shows the thread that's on top" (
   set_time_limit(120s)
   expect_true_views(stack_model.plan_of(division, choices), 12)
 }
+
+// Each frame has to show the ball just after the round that its caption names.
+fn expect_true_layers(plan: Plan, rows: Size) {
+  laps = maker.stitch(plan)
+
+  // In a plan, the color changes with every round.
+  var changes: List<(Text, Size)> = [("Guide circles", 0)]
+  for run in laps.chunks_by(lap => (lap.band, lap.round)) {
+    lap_count = changes[changes.size - 1].1 + run.size
+    changes.push(("After b{run[0].band}, round {run[0].round + 1}", lap_count))
+  }
+
+  after_stitching(plan, _ => {
+    picture = saved_picture("layers")
+    captions = picture.labels[2..].sorted_by(label => (label.at.y, label.at.x))
+    expect captions.size == min(changes.size, 8)
+    for frame, caption in captions {
+      change = changes.find_where(((text, _)) => text == caption.text) else panic("unknown caption")
+      evenly = F64(frame * (changes.size - 1)) / F64(max(captions.size - 1, 1))
+      expect (F64(change) - evenly).abs() < 1.0
+      expect 176.0 <= caption.at.x <= picture.size.x - 176.0 and caption.at.y < picture.size.y
+
+      middle = caption.at - vec2(0.0, 222.0)
+      sight = Sight { eye: Side.tilted.eye(plan.division), middle, radius: 176.0 }
+      stitched = laps[..changes[change].1]
+      expect (frame, view_model.wrong_pixels(picture, sight, plan, stitched, rows)) == (frame, [])
+    }
+  })
+}
+
+test "the saved layers show a bare or a tangled ball as it's worked" with scenarios {
+  set_time_limit(120s)
+  division = each(Division.all)
+  expect_true_layers(each(Plan { division }, stack_model.tangled_plan(division)), 30)
+}
+
+test "the saved layers show any ball as it's worked" (division: Division, choices: [BandChoice; 3])
+    with scenarios {
+  set_time_limit(120s)
+  expect_true_layers(stack_model.plan_of(division, choices), 8)
+}
