@@ -4,6 +4,7 @@ import server/scenarios { CommandResult, read_file, run_command, write_file }
 import ./division { Division }
 import ./maker
 import ./plans { Plan }
+import ./report_model
 import ./stack_model { BandChoice }
 import ./view_model { Side, Sight }
 import ./viewer { Picture }
@@ -241,4 +242,54 @@ test "the saved layers show any ball as it's worked" (division: Division, choice
     with scenarios {
   set_time_limit(120s)
   expect_true_layers(stack_model.plan_of(division, choices), 8)
+}
+
+// Returns the cells of each row of one of the report's tables.
+fn cells(table_text: Str) -> List<List<Text>> {
+  table_text.lines().map(row => {
+    row.split_text("  ").filter(cell => not cell.is_empty()).map(cell => Text(cell.trim()))
+  })
+}
+
+// The report and the legend of every view have to agree with the model.
+fn expect_true_numbers(plan: Plan) {
+  laps = maker.stitch(plan)
+  color_rows = report_model.color_rows(plan, laps)
+  var legend = color_rows.map(row => row.join(" | "))
+  legend.push("Band | Last round")
+  for band in 0..plan.bands.size {
+    legend.push("b{band} | {report_model.last_round(plan, laps, band)}")
+  }
+
+  after_stitching(plan, printed => {
+    [title, bands, _, colors] = printed.split_text("\n\n").list() else panic("expected 3 tables")
+    expect cells(bands)[1..]
+      == List.filled_by(plan.bands.size, band => report_model.band_row(plan, laps, band))
+    expect cells(colors) == color_rows
+
+    for side in Side.all {
+      picture = saved_picture(side.name)
+      expect picture.lines() == [Text(title), Text(side.caption)] + legend
+      for label in picture.labels {
+        expect label.at.x < picture.size.x and label.at.y < picture.size.y
+
+        // A color is named by its hex code, and has a swatch beside it.
+        if label.text.starts_with("#") {
+          expect picture.color_at(label.at - vec2(20.0, 6.0)) == label.text
+        }
+      }
+    }
+  })
+}
+
+test "a bare or a tangled ball's rounds and thread are told truly" with scenarios {
+  set_time_limit(120s)
+  division = each(Division.all)
+  expect_true_numbers(each(Plan { division }, stack_model.tangled_plan(division)))
+}
+
+test "any ball's rounds and thread are told truly" (division: Division, choices: [BandChoice; 3])
+    with scenarios {
+  set_time_limit(120s)
+  expect_true_numbers(stack_model.plan_of(division, choices))
 }

@@ -63,6 +63,12 @@ test "a thread along the edges of a cube's face is as long as those edges" {
   expect ball.band_length(0).is_near(6.0 * 4.0 * edge, 1e-3)
 }
 
+test "each guide circle takes one circumference of thread" {
+  (division, circles) = each(("C8", 9.0), ("C10", 15.0))
+  skeins = stitched("circumference 30cm; division {division}").skeins()
+  expect skeins.map(skein => skein.length) == [circles * 300_000.0]
+}
+
 test "each color's length is the sum of its rounds, however it's spelled" {
   ball = stitched("{c8} guides red; {faces} colors blue #f00*2; start 10mm; rounds 4")
 

@@ -1,0 +1,58 @@
+// The last rounds and thread lengths that a maker should be told, counted from the model's laps.
+import colors { Color }
+import ./maker { Lap }
+import ./plans { Plan }
+import ./solids
+
+// Rounds up to a centimeter.
+pub fn meters(microns: F64) -> Text {
+  centimeters = (microns / 10_000.0).ceil().to_int() else panic("a length is finite")
+  "{centimeters / 100}.{(centimeters % 100).zero_pad(2)} m"
+}
+
+fn rounds_stitched(laps: [Lap], band: Size) -> Int {
+  Set.of(laps.filter(lap => lap.band == band).map(lap => lap.round)).size
+}
+
+pub fn last_round(plan: Plan, laps: [Lap], band: Size) -> Text {
+  last = rounds_stitched(laps, band)
+  if plan.bands[band].rounds is some(wanted) and wanted != last { return "{last} of {wanted}" }
+  "{last}"
+}
+
+// Returns the microns of each color, in the order that they're first used.
+pub fn skeins(plan: Plan, laps: [Lap]) -> List<(Color, F64)> {
+  guides = F64(solids.circles(plan.division).size * plan.circumference)
+  var dyes = List<Color>()
+  for lap in laps { dyes.push_unique(plans.dye(lap.band, lap.round)) }
+  [(plans.guides, guides)] + dyes.map(dye => {
+    (dye, laps.filter(lap => plans.dye(lap.band, lap.round) == dye).sum(lap => lap.length(plan)))
+  })
+}
+
+// Returns the cells of each row of the table of colors.
+pub fn color_rows(plan: Plan, laps: [Lap]) -> List<List<Text>> {
+  lengths = skeins(plan, laps)
+  var rows: List<List<Text>> = [["Color", "Thread"]]
+  for (dye, length) in lengths { rows.push([plans.hex(dye), meters(length)]) }
+  rows.push(["Total", meters(lengths.sum(((_, length)) => length))])
+  rows
+}
+
+// Returns the cells of a band's row in the report.
+pub fn band_row(plan: Plan, laps: [Lap], index: Size) -> List<Text> {
+  band = plan.bands[index]
+  own = laps.filter(lap => lap.band == index)
+  (limit, room) = maker.limit_of(plan, band)
+  gap = room - band.start - rounds_stitched(laps, index) * plan.thread
+  around = maker.kinds_of(band.motif, plan.division).0
+  [
+    "b{index}",
+    if plan.division == :c8 { band.motif.on_c8 } else { band.motif.on_c10 },
+    "{own.count(lap => lap.round == 0)} x {around.ways}-way",
+    last_round(plan, laps, index),
+    "{limit.ways}-way",
+    "{F64(gap) / 1000.0} mm",
+    meters(own.sum(lap => lap.length(plan))),
+  ]
+}
