@@ -37,11 +37,30 @@ pub data Band {
 
 // The stripes repeat for as long as the band grows. Rounds are counted from 0.
 pub fn Band.dye(self, round: Size) -> Dye {
+  claim any index, stripe in @stripes {
+    place = round % rounds_in(@stripes) - rounds_in(@stripes[..index])
+    0 <= place < stripe.rounds and result == stripe.dye
+  }
+
   var left = round
+  spec var repeats = 0
   loop {
-    for stripe in @stripes {
+    invariant repeats >= 0 and left + repeats * rounds_in(@stripes) == round
+
+    for index, stripe in @stripes {
+      invariant left + repeats * rounds_in(@stripes) + rounds_in(@stripes[..index]) == round
+
+      prove rounds_in(@stripes[..index]) + stripe.rounds <= rounds_in(@stripes)
+      prove if left < stripe.rounds {
+        round % rounds_in(@stripes) == left + rounds_in(@stripes[..index])
+      }
+
       if left < stripe.rounds { return stripe.dye }
       left -= stripe.rounds
     }
+
+    spec repeats += 1
   }
 }
+
+spec fn rounds_in(stripes: [Stripe]) -> Int { stripes.sum(stripe => stripe.rounds) }

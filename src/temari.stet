@@ -27,6 +27,9 @@ pub type Temari {
     has_turn(@layouts, ring.turn) and is_in_place(@pattern, @layouts[ring.turn.band], ring)
   }
 
+  claim every ring in @rings {
+    ring.dye == @pattern.bands[ring.turn.band].dye(ring.turn.round)
+  }
   claim is_in_stitching_order(@pattern.bands, @rings)
 
 // Where a band goes on this ball, with an outline for each center, and how far it grows.
