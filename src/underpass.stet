@@ -26,6 +26,15 @@ pub fn passes_under(requests: [Underpass], later: Size, earlier: Size, is_enteri
     }
   }
 
+  // A weave binds both bands, whichever of them asked for it, and only on the way in.
+  claim if is_entering and requests.has(Underpass { band: earlier, other: later, style: :weave }) {
+    result
+  }
+
+  claim if result and not is_entering {
+    requests.has(Underpass { band: later, other: earlier, style: :under })
+  }
+
   requests.has(Underpass { band: later, other: earlier, style: :under })
     or (is_entering and are_woven(requests, later, earlier))
 }
