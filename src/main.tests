@@ -92,6 +92,7 @@ test "a band that starts beyond its limit exits with 1" with scenarios {
   with_pattern(two_bands.replace("32mm", "40mm"), () => {
     expect run_command("pattern out")
       == refusal(1, "band squares has no room for a round: it reaches a 4-way point at 35.264 mm")
+    expect read_file("out/north.svg") is none
   })
 }
 
@@ -146,6 +147,17 @@ test "the finest thread is stitched, and one that's lost in rounding error is re
       write_file("pattern", "circumference {size}\n{rest}")
       expect run_command("pattern out")
         == refusal(1, "the thread is too fine to tell its edges apart on a ball this large")
+    }
+  })
+}
+
+test "a second run replaces every picture of the first" with scenarios {
+  with_pattern(two_bands, () => {
+    expect run_command("pattern out").exit_code == 0
+    write_file("pattern", two_bands.replace("36cm", "40cm"))
+    expect run_command("pattern out").exit_code == 0
+    for name in ["north", "equator", "south", "tilted", "layers"] {
+      expect saved_picture(name).lines()[0] == "C8 ball, 400 mm around, in 1 mm thread"
     }
   })
 }

@@ -1,4 +1,5 @@
 import ./samples { c8, stitched }
+import ./viewer
 
 const hexagons = "shape hexagon; around 6-way;"
 
@@ -12,6 +13,11 @@ test "there's a frame for each change of color or band" {
   )
   expect captions(ball)
     == ["Guide circles", "After a, round 2", "After a, round 3", "After b, round 1"]
+}
+
+test "another spelling of a color isn't a change" {
+  expect captions(stitched("{c8} band a; {hexagons} rounds 2; colors red #f00"))
+    == ["Guide circles", "After a, round 2"]
 }
 
 test "with more changes than frames, the last frame is still the finished ball" {
@@ -30,4 +36,12 @@ test "a frame has only the thread that's been stitched so far" {
 test "a ball with no bands is drawn with just its guide circles" {
   expect captions(stitched(c8)) == ["Guide circles"]
   expect all(stitched(c8)).size == 5
+}
+
+test "the page grows to hold a long legend" {
+  dyes = List.filled_by(40, index => "#0000{index.hex(2)}").join(" ")
+  ball = stitched("{c8} band a; shape octagon; around 8-way; rounds 40; colors {dyes}")
+  picture = viewer.open(all(ball)[0].svg)
+  expect picture.labels.count(label => label.text.starts_with("#")) == 40
+  expect picture.labels.all(label => label.at.y < picture.size.y)
 }

@@ -21,3 +21,10 @@ code=0
 "$PROGRAM" missing views 2> error || code=$?
 [ "$code" = 2 ]
 grep 'no such file or folder' error
+
+# A report that can't be written is an error, and isn't silently lost.
+if [ -w /dev/full ]; then
+  code=0
+  "$PROGRAM" pattern views > /dev/full 2> error || code=$?
+  [ "$code" = 3 ]
+fi
