@@ -1,8 +1,9 @@
 import random
+import ./crossing_model
 import ./division { Division }
 import ./maker
-import ./plans { Plan }
-import ./samples { c8, stitched }
+import ./plans { BandPlan, Plan }
+import ./samples { Limit, Motif, c8, stitched }
 import ./stack_model { BandChoice }
 
 fn contains(part: Patch, spot: Vector) -> Bool {
@@ -64,49 +65,27 @@ test "a band that's stitched along another covers it without crossing it" {
   expect hidden[24..].all(pieces => pieces.is_empty())
 }
 
-fn is_on_arc(point: Vector, from: Vector, to: Vector) -> Bool {
-  from.cross(point).dot(point.cross(to)) > 0.0
-    and point.dot(from + to) > 0.0
-    and min(sphere.distance(point, from), sphere.distance(point, to)) > 1e-8
-}
-
-// One side of a lap, along the middle of its thread.
-data Arc { band: Size, from: Vector, to: Vector, pole: Vector }
-
-// Finds the very point where each two sides cross, and which way the later is heading there.
-fn crossings_by_hand(plan: Plan) -> List<Crossings> {
-  arcs = maker.stitch(plan).flat_map(lap => {
-    lap.middles().map(((from, to)) => Arc { band: lap.band, from, to, pole: from.cross(to) })
-  })
-
-  bands = plan.bands.size
-  var pairs = List.filled_by(bands * bands, n => Crossings { later: n / bands, earlier: n % bands })
-  for index, arc in arcs {
-    for other in arcs[..index] {
-      axis = arc.pole.cross(other.pole)
-      if axis.length() < 1e-12 { continue }
-      for point in [sphere.unit(axis), -sphere.unit(axis)] {
-        if is_on_arc(point, arc.from, arc.to) and is_on_arc(point, other.from, other.to) {
-          is_inbound = arc.pole.cross(point).dot(other.pole) > 0.0
-          edit pair = pairs[arc.band * bands + other.band]
-          if stack_model.is_asked_under(plan, arc.band, other.band, is_inbound) {
-            pair.under += 1
-          } else {
-            pair.over += 1
-          }
-        }
-      }
-    }
-  }
-
-  pairs.filter(pair => pair.over + pair.under > 0)
-}
-
 test "every crossing is counted, for the right bands, and as over or under" (
   division: Division,
   choices: [BandChoice; 3],
 ) {
   set_time_limit(120s)
   plan = stack_model.plan_of(division, choices)
-  expect count_crossings(stitched(plan.file())) == crossings_by_hand(plan)
+  expect count_crossings(stitched(plan.file())) == crossing_model.crossings(plan)
+}
+
+test "neighbors whose tips barely overlap are found to cross" {
+  (division, motif) = (each(Division.all), each(Motif.all))
+  var plan = Plan { division, thread: 20 }
+
+  // The band begins at the first guide point, and only other centers of its own kind limit it.
+  start = maker.limit_of(plan, BandPlan { motif }).1
+  limit: Limit = match maker.kinds_of(motif, division).0 {
+    :four_way => :four
+    :six_way => :six
+    :eight_way | :ten_way => :pole
+  }
+
+  plan.bands.push(BandPlan { motif, limit, start, rounds: 2 })
+  expect count_crossings(stitched(plan.file())) == crossing_model.crossings(plan)
 }

@@ -274,9 +274,11 @@ fn expect_true_numbers(plan: Plan) {
   }
 
   after_stitching(plan, printed => {
-    [title, bands, _, colors] = printed.split_text("\n\n").list() else panic("expected 3 tables")
+    [title, bands, crossings, colors] =
+      printed.split_text("\n\n").list() else panic("expected 3 tables")
     expect cells(bands)[1..]
       == List.filled_by(plan.bands.size, band => report_model.band_row(plan, laps, band))
+    expect cells(crossings) == report_model.crossing_rows(plan)
     expect cells(colors) == color_rows
 
     for side in Side.all {
@@ -294,14 +296,16 @@ fn expect_true_numbers(plan: Plan) {
   })
 }
 
-test "a bare or a tangled ball's rounds and thread are told truly" with scenarios {
+test "a bare or a tangled ball's rounds, crossings and thread are told truly" with scenarios {
   set_time_limit(120s)
   division = each(Division.all)
   expect_true_numbers(each(Plan { division }, stack_model.tangled_plan(division)))
 }
 
-test "any ball's rounds and thread are told truly" (division: Division, choices: [BandChoice; 3])
-    with scenarios {
+test "any ball's rounds, crossings and thread are told truly" (
+  division: Division,
+  choices: [BandChoice; 3],
+) with scenarios {
   set_time_limit(120s)
   expect_true_numbers(stack_model.plan_of(division, choices))
 }

@@ -57,6 +57,7 @@ test "colors repeat as the band grows" {
 test "settings that are left out have defaults" {
   parsed = parse(ball + band + band.replace("band a", "band b"))
   expect parsed.thread_width == 700
+  expect (parsed.wrap.color.rgba, parsed.guides.name) == (0x1c2541ff, "goldenrod")
   expect (parsed.bands[0].start, parsed.bands[0].rounds, parsed.bands[0].limit) == (0, none, none)
   expect parsed.bands[0].stage < parsed.bands[1].stage
 }

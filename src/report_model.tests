@@ -1,5 +1,6 @@
-// The last rounds and thread lengths that a maker should be told, counted from the model's laps.
+// The rounds, crossings and thread that a maker should be told, counted from the model's laps.
 import colors { Color }
+import ./crossing_model
 import ./maker { Lap }
 import ./plans { Plan }
 import ./solids
@@ -55,4 +56,16 @@ pub fn band_row(plan: Plan, laps: [Lap], index: Size) -> List<Text> {
     "{F64(gap) / 1000.0} mm",
     meters(own.sum(lap => lap.length(plan))),
   ]
+}
+
+pub fn crossing_rows(plan: Plan) -> List<List<Text>> {
+  pairs = crossing_model.crossings(plan)
+  if pairs.is_empty() { return [["No threads cross."]] }
+
+  var rows: List<List<Text>> = [["Later thread", "Earlier thread", "Crosses over", "Passes under"]]
+  for pair in pairs {
+    rows.push(["b{pair.later}", "b{pair.earlier}", "{pair.over}", "{pair.under}"])
+  }
+
+  rows
 }
