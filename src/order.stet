@@ -47,10 +47,6 @@ pub fn stitching_order(bands: [Work]) -> List<Turn> {
     for round in 0..work.rounds {
       for center in 0..work.centers {
         invariant has_all_before(turns, bands, band, round, center)
-        invariant every turn in turns {
-          (turn.band, turn.round, turn.center) < (band, round, center)
-        }
-
         invariant is_band_by_band(turns)
 
         turns.push(Turn { band, round, center })

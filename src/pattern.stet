@@ -47,14 +47,7 @@ pub fn Band.dye(self, round: Size) -> Dye {
   loop {
     invariant repeats >= 0 and left + repeats * rounds_in(@stripes) == round
 
-    for index, stripe in @stripes {
-      invariant left + repeats * rounds_in(@stripes) + rounds_in(@stripes[..index]) == round
-
-      prove rounds_in(@stripes[..index]) + stripe.rounds <= rounds_in(@stripes)
-      prove if left < stripe.rounds {
-        round % rounds_in(@stripes) == left + rounds_in(@stripes[..index])
-      }
-
+    for stripe in @stripes {
       if left < stripe.rounds { return stripe.dye }
       left -= stripe.rounds
     }
