@@ -19,7 +19,10 @@
 ## Other rules
 - A band may touch its limit, but not pass it. One with no room for a single round is a mistake in
   the pattern, and nothing is saved.
-- Within a round, centers are stitched from north to south, and then eastward.
+- Within a round, centers are stitched from north to south, and then eastward. Each polygon is
+  stitched counterclockwise, which decides the hand of a weave.
+- If two kinds of guide point would stop a band at the same distance, the report names the kind with
+  more lines.
 - A side follows a great circle, so a round is a full thread wide at the middle of each side, and is
   packed a little tighter toward the corners.
 - The guide circles lie under every band, and their thread is in the lengths by color. The wrap isn't.
@@ -28,6 +31,9 @@
 - A crossing is counted where the middles of two threads cross, and by those two threads alone, even
   if a third takes one of them lower. Threads that only touch, or lie along each other, aren't counted.
 - In a weave, a side that runs alongside the other, and heads neither in nor out, lies on top.
+- Each view looks from where its caption says, with north upward, and all four are the same size.
+  layers.svg looks from where tilted.svg does.
+- A thread is drawn with dark edges, so that you can see which of two of one color is on top.
 - layers.svg has a frame for each change of color or band. If that makes more than eight, it shows
   eight that are evenly spread, from the bare guides to the finished ball.
 - Pictures replace those of the same name in the folder, unless that file is the pattern itself.

@@ -72,21 +72,38 @@ densely woven ball of 2 m around, in 0.5 mm thread, takes about half a minute.
 
 ## What's proved and what's tested
 
-Proved:
-- The stitching order has each of a band's centers exactly once in each round, and nothing else. A
-  band never goes back to an earlier round. Finding the centers is only tested.
-- Each round starts one thread farther out than the last, and no thread's outer edge is beyond the
-  distance to the limit. A band has no more rounds than you asked for, and has fewer only if the next
-  wouldn't fit. Measuring the distance to the limit, and placing the rounds on the ball, is only
-  tested.
+Proved, for every run that finishes:
+- The finished ball has each of a band's centers exactly once in each round, and nothing else.
+  Finding the centers is only tested.
+- The ball is stitched in the pattern's order. A band waits for those above it, unless it says
+  `together`. Any number of bands that are together take turns, a round at a time, and a round visits
+  its centers in the order that they're listed. Splitting the file into lines, and listing the
+  centers from north to south, is only tested.
+- A band begins at its start, each round is one thread farther out than the last, and no thread's
+  outer edge is beyond the distance to the limit. A band has no more rounds than you asked for, and
+  has fewer only if the next wouldn't fit. Reading those numbers, choosing the limit, measuring the
+  distance to it, and turning a distance into a polygon on the ball, is only tested.
+- A band's last round, such as `3` or `3 of 10`, names a round that's on the ball, and there's no
+  later one. Printing it beside the right band, in the report and the pictures, is only tested.
+- Each round has the color that its band's list gives it. Reading that list, and drawing the color,
+  is only tested.
 - The rule for two threads puts the later on top, unless an underpass was requested between their
-  bands, and never ignores a request. Woven threads have the same one on top whichever came first.
-  Finding where threads meet and which way they're heading, and drawing that, is only tested.
+  bands, and never ignores a request. In a weave, the later thread passes under only on its way in.
+  So where one woven thread heads in as the other heads out, the same one is on top whichever came
+  first. Reading the requests, finding where threads meet and which way they're heading, and drawing
+  that, is only tested.
 
-Only tested:
-- The guide circles, centers, polygons and limits, for every shape on both divisions.
-- The overlaps, and the colors in the SVG, against a model of a needle on generated patterns.
-- The counts of crossings, the thread lengths, the report and the reading of patterns.
+The rest is only tested, mostly against a model of a maker and a needle. The model has its own
+guide points, polygons, limits and stitching order, and doesn't read the pattern file.
+- The guide circles and centers, and every shape out to every limit, on both divisions.
+- The five saved pictures, on a grid of pixels: the viewpoint and size, the guide circles, and the
+  color and edges of the thread that's on top. A fault that falls between those pixels, or is less
+  than a pixel wide, could be missed. The highlight and the shadow aren't tested.
+- The report and the legends: last rounds, limits, gaps, crossings and thread lengths.
+- The pictures and the numbers are compared on generated patterns of three bands, and on one tangled
+  pattern of four. The patterns in examples/, and a ball of 1 m around, are run to see that they
+  give well-formed pictures.
+- Mistakes in a pattern and the exit codes are tested by examples.
 
 It's checked at run time that the command reads only the pattern and the folder, and writes only in
 the folder.
