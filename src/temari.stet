@@ -16,6 +16,8 @@ pub type Temari {
 }
   claim @layouts.size == @pattern.bands.size
   claim every band, layout in @layouts { is_grown_as_asked(@pattern, @pattern.bands[band], layout) }
+
+  // A Turn can name any of the rounds.
   claim every layout in @layouts { Size.of(layout.growth.rounds) is not none }
 
   // Each center has exactly one ring in each round, and there are no other rings.
@@ -30,6 +32,7 @@ pub type Temari {
   claim every ring in @rings {
     ring.dye == @pattern.bands[ring.turn.band].dye(ring.turn.round)
   }
+
   claim is_in_stitching_order(@pattern.bands, @rings)
 
 // Where a band goes on this ball, with an outline for each center, and how far it grows.
