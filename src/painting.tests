@@ -15,28 +15,63 @@ fn top_lap_at(plan: Plan, laps: [Lap], pixel: Pixel) -> Size? {
   stack_model.top_thread(plan, laps, spot)?.lap
 }
 
-test "the SVG shows the color of the thread that a needle would leave on top" (
-  division: Division,
-  choices: [BandChoice; 3],
-  seed: u64,
-) {
-  set_time_limit(120s)
-  plan = stack_model.plan_of(division, choices)
+fn expect_the_needles_color(plan: Plan, pixels: [Pixel]) {
   (ball, laps) = (stitched(plan.file()), maker.stitch(plan))
   lens = Camera.above(Vector { x: 1.0, y: 0.0, z: 0.0 })
   picture = viewer.open(paint(ball, layering.exposed_pieces(ball), lens).text())
-  var rng = random.new(seed)
-  for _ in 0..20 {
-    pixel = vec2(rng.float() - 0.5, rng.float() - 0.5) * 550.0
+  for pixel in pixels {
     top = top_lap_at(plan, laps, pixel)
 
     // Coordinates are rounded, so a thread's very edge may go either way.
     nearby = [vec2(0.5, 0.5), vec2(0.5, -0.5), vec2(-0.5, 0.5), vec2(-0.5, -0.5)]
     if nearby.any(offset => top_lap_at(plan, laps, pixel + offset) != top) { continue }
 
-    shown = picture.color_at(pixel)
     dye = top.map(index => plans.dye(laps[index].band, laps[index].round)) else plans.guides
-    expect Strip.all.any(strip => shown == hex(strip.tint(dye)))
-      or (top is none and shown == plans.hex(plans.wrap))
+    var allowed = Strip.all.map(strip => hex(strip.tint(dye)))
+    if top is none { allowed.push(plans.hex(plans.wrap)) }
+
+    // Rounding can also open a hairline between two pieces of one thread. The color then has to be
+    // right on both sides of it.
+    expect [vec2(0.0, 0.0), vec2(0.25, 0.0), vec2(0.0, 0.25)].any(step => {
+      [pixel - step, pixel + step].all(beside => allowed.has(picture.color_at(beside) else ""))
+    })
   }
+}
+
+test "the SVG shows the color of the thread that a needle would leave on top" (
+  division: Division,
+  choices: [BandChoice; 3],
+  seed: u64,
+) {
+  set_time_limit(120s)
+  var rng = random.new(seed), pixels = List<Pixel>()
+  for _ in 0..20 {
+    pixels.push(vec2(rng.float() - 0.5, rng.float() - 0.5) * 550.0)
+  }
+
+  expect_the_needles_color(stack_model.plan_of(division, choices), pixels)
+}
+
+test "the seam between two pieces of one thread is only a hairline" {
+  first = BandChoice {
+    motif: :diamond,
+    limit: :first,
+    start: 0,
+    rounds: 1,
+    is_together: false,
+    requests: [:over, :over, :over],
+  }
+
+  plan = stack_model.plan_of(:c10, [
+    first,
+    BandChoice { ..first, motif: :hexagon, limit: :six, start: 1 },
+    BandChoice {
+      ..first,
+      motif: :pole_to_six,
+      limit: :pole,
+      start: 5,
+      requests: [:over, :under, :under],
+    },
+  ])
+  expect_the_needles_color(plan, [vec2(218.8864, -180.2774)])
 }
