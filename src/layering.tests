@@ -89,3 +89,14 @@ test "neighbors whose tips barely overlap are found to cross" {
   plan.bands.push(BandPlan { motif, limit, start, rounds: 2 })
   expect count_crossings(stitched(plan.file())) == crossing_model.crossings(plan)
 }
+
+test "threads that cross at their corners are counted" {
+  // Each of the 30 pairs of neighbors crosses twice. From a start of 29.6 mm, that's exactly at two
+  // 6-way points, where both decagons have a corner.
+  start = each("29.599mm", "29.6mm", "29.601mm")
+  ball = stitched(
+    "circumference 30cm; division C10; thread 0.8mm; band a; shape decagon; around 10-way;"
+      + "limit 10-way; start {start}; rounds 1; colors red; weave a"
+  )
+  expect count_crossings(ball) == [Crossings { later: 0, earlier: 0, over: 30, under: 30 }]
+}
