@@ -74,19 +74,22 @@ test "every crossing is counted, for the right bands, and as over or under" (
   expect count_crossings(stitched(plan.file())) == crossing_model.crossings(plan)
 }
 
-test "neighbors whose tips barely overlap are found to cross" {
-  (division, motif) = (each(Division.all), each(Motif.all))
-  var plan = Plan { division, thread: 20 }
-
-  // The band begins at the first guide point, and only other centers of its own kind limit it.
-  start = maker.limit_of(plan, BandPlan { motif }).1
-  limit: Limit = match maker.kinds_of(motif, division).0 {
+// With this limit, only the band's other centers stop it.
+fn own_kind(motif: Motif, division: Division) -> Limit {
+  match maker.kinds_of(motif, division).0 {
     :four_way => :four
     :six_way => :six
     :eight_way | :ten_way => :pole
   }
+}
 
-  plan.bands.push(BandPlan { motif, limit, start, rounds: 2 })
+test "neighbors whose tips barely overlap are found to cross" {
+  (division, motif) = (each(Division.all), each(Motif.all))
+  var plan = Plan { division, thread: 20 }
+
+  // The band begins at the first guide point.
+  start = maker.limit_of(plan, BandPlan { motif }).1
+  plan.bands.push(BandPlan { motif, limit: own_kind(motif, division), start, rounds: 2 })
   expect count_crossings(stitched(plan.file())) == crossing_model.crossings(plan)
 }
 
@@ -99,4 +102,28 @@ test "threads that cross at their corners are counted" {
       + "limit 10-way; start {start}; rounds 1; colors red; weave a"
   )
   expect count_crossings(ball) == [Crossings { later: 0, earlier: 0, over: 30, under: 30 }]
+}
+
+// Returns every band of one round whose thread runs through the nearest guide points of some kind.
+fn rounds_through_guide_points(plan: Plan) -> List<BandPlan> {
+  Motif.all.flat_map(motif => {
+    limit = own_kind(motif, plan.division)
+    [Limit.pole, Limit.six, Limit.four].filter(kind => kind != limit).map(kind => {
+      middle = maker.limit_of(plan, BandPlan { motif, limit: kind }).1
+      BandPlan { motif, limit, start: middle - plan.thread / 2, rounds: 1 }
+    })
+  })
+}
+
+// These meet corner to corner, corner to side and side along side, and may cross or only touch.
+test "any two threads that run through guide points are counted as a walk along them would" {
+  set_time_limit(120s)
+
+  // The ball is so large that a micron is far less than sphere.tolerance.
+  division = each(Division.all)
+  var plan = Plan { division, circumference: 10_000_000_000_000, thread: 10_000_000_000 }
+  rounds = rounds_through_guide_points(plan)
+  plan.bands.push(rounds[each(0..rounds.size)])
+  plan.bands.push(BandPlan { ..rounds[each(0..rounds.size)], weave: [0] })
+  expect count_crossings(stitched(plan.file())) == crossing_model.crossings(plan)
 }
