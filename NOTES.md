@@ -28,8 +28,9 @@
 - The guide circles lie under every band, and their thread is in the lengths by color. The wrap isn't.
 - Lengths are rounded up to a centimeter, each by itself, so the rows may add up to a little more than
   the total. Two spellings of one color are one row.
-- A crossing is counted where the middles of two threads cross, and by those two threads alone, even
-  if a third takes one of them lower. Threads that only touch, or lie along each other, aren't counted.
+- A crossing is counted each time that the middle of one thread goes from one side of another's to
+  the other side, even at a corner. One that touches it, or lies along it, and turns back isn't counted.
+  Over or under goes by those two threads alone, even if a third takes one of them lower.
 - In a weave, a side that runs alongside the other, and heads neither in nor out, lies on top.
 - Each view looks from where its caption says, with north upward, and all four are the same size.
   layers.svg looks from where tilted.svg does.

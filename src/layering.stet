@@ -24,18 +24,21 @@ pub fn count_crossings(ball: Temari) -> List<Crossings> {
   laid = ball.rings.map(lay)
   var pairs = Map<(Size, Size), Crossings>()
   for index, ring in laid {
-    later = ring.band
-    ring.each_pairing(laid[..index], (side, other, earlier) => {
-      thread = ring.strands[side]
-      if thread.crosses(other) {
-        edit pair = pairs.get_or_insert((later, earlier), Crossings { later, earlier })
-        if underpass.passes_under(ball.pattern.underpasses, later, earlier, thread.enters(other)) {
-          pair.under += 1
+    for other in laid[..index] {
+      if not ring.may_overlap(other) { continue }
+      entries = strand.count_entries(ring.strands, other.strands)
+      if entries == 0 { continue }
+
+      (later, earlier) = (ring.band, other.band)
+      edit pair = pairs.get_or_insert((later, earlier), Crossings { later, earlier })
+      for is_entering in [true, false] {
+        if underpass.passes_under(ball.pattern.underpasses, later, earlier, is_entering) {
+          pair.under += entries
         } else {
-          pair.over += 1
+          pair.over += entries
         }
       }
-    })
+    }
   }
 
   pairs.values().sorted_by(pair => (pair.later, pair.earlier))

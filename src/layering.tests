@@ -108,10 +108,11 @@ test "threads that cross at their corners are counted" {
 fn rounds_through_guide_points(plan: Plan) -> List<BandPlan> {
   Motif.all.flat_map(motif => {
     limit = own_kind(motif, plan.division)
-    [Limit.pole, Limit.six, Limit.four].filter(kind => kind != limit).map(kind => {
-      middle = maker.limit_of(plan, BandPlan { motif, limit: kind }).1
-      BandPlan { motif, limit, start: middle - plan.thread / 2, rounds: 1 }
-    })
+    room = maker.limit_of(plan, BandPlan { motif, limit }).1
+    [Limit.pole, Limit.six, Limit.four]
+      .map(kind => maker.limit_of(plan, BandPlan { motif, limit: kind }).1)
+      .filter(middle => middle < room)
+      .map(middle => BandPlan { motif, limit, start: middle - plan.thread / 2, rounds: 1 })
   })
 }
 

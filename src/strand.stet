@@ -33,16 +33,38 @@ pub fn strands_of(ring: Ring) -> List<Strand> {
 // doesn't.
 pub fn Strand.enters(self, other: Strand) -> Bool { (@to - @from).dot(other.pole) > tolerance }
 
-// Whether the two threads' middles cross. Those that only touch, or lie along each other, don't.
-pub fn Strand.crosses(self, other: Strand) -> Bool {
-  // If both passed inward, or both outward, they'd be doing so on opposite sides of the ball.
-  @passage(other.pole) * other.passage(@pole) == -1
+// Counts how often the middle of a ring's thread crosses into another ring's polygon. It crosses
+// back out as often. This follows the whole ring, since a thread that meets the other at a corner
+// may go on across it or turn back, and one side alone can't tell which.
+pub fn count_entries(ring: [Strand], polygon: [Strand]) -> Int {
+  last = ring.last_where(side => side.starts_outside(polygon) or side.reaches_inside(polygon))
+    else return 0  // The two lie along each other all the way around.
+
+  var entries = 0, is_outside = not last.reaches_inside(polygon)
+  for side in ring {
+    is_outside = is_outside or side.starts_outside(polygon)
+    if is_outside and side.reaches_inside(polygon) {
+      entries += 1
+      is_outside = false
+    }
+  }
+
+  entries
 }
 
-// Returns 1 if the strand passes into the hemisphere around `pole`, -1 if it passes out, or else 0.
-fn Strand.passage(self, pole: Vector) -> Int {
-  (start, end) = (@from.dot(pole), @to.dot(pole))
-  if start < -tolerance and end > tolerance { return 1 }
-  if start > tolerance and end < -tolerance { return -1 }
-  0
+fn Strand.starts_outside(self, polygon: [Strand]) -> Bool {
+  polygon.any(side => @from.dot(side.pole) < -tolerance)
+}
+
+// Cuts off what's beyond each of the polygon's sides, and sees whether anything is left.
+fn Strand.reaches_inside(self, polygon: [Strand]) -> Bool {
+  var from = @from, to = @to
+  for side in polygon {
+    (start, end) = (from.dot(side.pole), to.dot(side.pole))
+    if max(start, end) <= tolerance { return false }
+    if start < 0.0 { from = from.mix(to, start / (start - end)) }
+    if end < 0.0 { to = to.mix(from, end / (end - start)) }
+  }
+
+  true
 }
