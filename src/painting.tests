@@ -75,3 +75,25 @@ test "the seam between two pieces of one thread is only a hairline" {
   ])
   expect_the_needles_color(plan, [vec2(218.8864, -180.2774)])
 }
+
+// Returns the colors at the edge and at the middle of a band's thread, and then of a guide circle.
+fn shades_of(dye: Str) -> List<(Color, Color)> {
+  ball = stitched(
+    "circumference 36cm; division C8; thread 4mm; guides {dye}; band a; shape square;"
+      + "around 8-way; toward 6-way; start 30mm; rounds 1; colors {dye}"
+  )
+  lens = Camera.above(Vector { x: 1.0, y: 0.0, z: 0.0 })
+  picture = viewer.open(paint(ball, layering.exposed_pieces(ball), lens).text())
+
+  // These are degrees east and south of the square's center.
+  shades = [(30.2, 0.0), (32.0, 0.0), (20.0, 1.8), (20.0, 0.0)].map(((east, south)) => {
+    pixel = vec2(east.to_radians().sin(), south.to_radians().sin()) * 400.0
+    colors.parse(picture.color_at(pixel) else "") else panic("the pixel is on the ball")
+  })
+
+  [(shades[0], shades[1]), (shades[2], shades[3])]
+}
+
+test "black thread isn't drawn as one flat black" {
+  for (edge, middle) in shades_of("black") { expect Int(middle.red()) - Int(edge.red()) >= 32 }
+}
