@@ -97,3 +97,22 @@ fn shades_of(dye: Str) -> List<(Color, Color)> {
 test "black thread isn't drawn as one flat black" {
   for (edge, middle) in shades_of("black") { expect Int(middle.red()) - Int(edge.red()) >= 32 }
 }
+
+// The middle has to be lighter, by an eighth of the screen's range in red, green or blue.
+fn expect_visible_edges(dye: Color) {
+  for (edge, middle) in shades_of(plans.hex(dye)) {
+    expect middle.to_oklab().0 > edge.to_oklab().0
+    expect [8, 16, 24].any(shift => {
+      Int(u8.wrap(middle.rgba >> shift)) - Int(u8.wrap(edge.rgba >> shift)) >= 32
+    })
+  }
+}
+
+test "a thread of any color has edges that can be seen" (red: u8, green: u8, blue: u8) {
+  expect_visible_edges(colors.rgb(red, green, blue))
+}
+
+test "the darkest, lightest and purest threads have edges that can be seen" {
+  levels: [u8; 4] = [0, 12, 32, 255]
+  expect_visible_edges(colors.rgb(each(levels), each(levels), each(levels)))
+}
