@@ -34,7 +34,8 @@
 - In a weave, a side that runs alongside the other, and heads neither in nor out, lies on top.
 - Each view looks from where its caption says, with north upward, and all four are the same size.
   layers.svg looks from where tilted.svg does.
-- A thread is drawn with dark edges, so that you can see which of two of one color is on top.
+- A thread is drawn with dark edges and a lighter middle, even if it's black, so that you can see
+  which of two of one color is on top.
 - Coordinates are rounded to a tenth of a pixel, which can leave a seam about that wide in a thread
   that's cut by an underpass.
 - layers.svg has a frame for each change of color or band. If that makes more than eight, it shows

@@ -8,10 +8,11 @@ import ./temari { Ring, Temari }
 
 // A thread is drawn as three strips, each narrower and lighter than the last, so that it looks
 // round. `from` and `to` are fractions of its width, and `light` changes its lightness in Oklab.
-table Strip | from: F64 | to: F64 | light: F64 {
-  edge      | 0.0       | 1.0     | -0.15
-  body      | 0.13      | 0.87    | 0.0
-  sheen     | 0.38      | 0.62    | 0.06
+// Nothing is darker than black, so such thread shows its edges by the sheen's `min_lightness`.
+table Strip | from: F64 | to: F64 | light: F64 | min_lightness: F64 {
+  edge      | 0.0       | 1.0     | -0.15      | 0.0
+  body      | 0.13      | 0.87    | 0.0        | 0.0
+  sheen     | 0.38      | 0.62    | 0.06       | 0.32
 }
 
 // A picture has to include these once, for `paint` to use.
@@ -73,7 +74,7 @@ fn Strip.part_of(self, piece: Piece, ring: Ring) -> Patch? {
 
 fn Strip.tint(self, color: Color) -> Color {
   (lightness, a, b) = color.to_oklab()
-  colors.oklab((lightness + @light).clamp(0.0, 1.0), a, b)
+  colors.oklab((lightness + @light).clamp(@min_lightness, 1.0), a, b)
 }
 
 // Some programs that read SVG don't know colors with an alpha channel.
