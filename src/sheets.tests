@@ -45,3 +45,13 @@ test "the page grows to hold a long legend" {
   expect picture.labels.count(label => label.text.starts_with("#")) == 40
   expect picture.labels.all(label => label.at.y < picture.size.y)
 }
+
+test "a long name isn't printed over its band's last round" {
+  name = "chrysanthemum-petals-outer-layer-second"
+  picture = viewer.open(all(stitched("{c8} band {name}; {hexagons} rounds 80; colors red"))[0].svg)
+  [left, right] = picture.labels.last_items(2) else panic("the legend ends with the band")
+  expect (left.text, right.text) == (name, "31 of 80")
+
+  // In a browser, these two texts are about 320 and 65 pixels wide.
+  expect right.at.x - left.at.x > 385.0
+}
