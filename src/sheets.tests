@@ -55,3 +55,23 @@ test "a long name isn't printed over its band's last round" {
   // In a browser, these two texts are about 320 and 65 pixels wide.
   expect right.at.x - left.at.x > 385.0
 }
+
+type NameSize = Int where 1 <= it <= 80
+
+test "every text is on its page and clear of the next, however long the names" (
+  band_size: NameSize,
+  dye_size: NameSize,
+  is_japanese: Bool,
+) {
+  name = (if is_japanese { "菊" } else { "n" }).repeat(band_size)
+  dye = "rgb(200.{"0".repeat(dye_size)},0,0)"
+  for sheet in all(stitched("{c8} band {name}; {hexagons} rounds 3; colors {dye} blue")) {
+    picture = viewer.open(sheet.svg)
+    for index, label in picture.labels {
+      expect 0.0 <= label.left and label.right <= picture.size.x
+      for other in picture.labels[..index] {
+        if other.at.y == label.at.y { expect other.right < label.left }
+      }
+    }
+  }
+}

@@ -9,7 +9,9 @@ data Border { points: List<Pixel>, low: Pixel, high: Pixel }
 
 type Area = disk(Pixel, F64) | path(List<Border>)
 data Fill { color: Text, area: Area }
-pub data Label { text: Text, at: Pixel }
+
+// `left` and `right` are about where the text begins and ends.
+pub data Label { text: Text, at: Pixel, left: F64, right: F64 }
 
 // Everything is in the page's own pixels, after any transforms.
 pub type Picture {
@@ -84,7 +86,7 @@ fn Picture.add(edit self, tag: Tag, text: Str, place: Transform) {
   if color.starts_with("url(") { return }  // Shadows and highlights only tint what's below them.
   match tag.name {
     "svg" => @size = read_pixel(tag.text("viewBox").trim_prefix("0 0 ").replace(" ", ","))
-    "text" => @labels.push(Label { text, at: place.apply(vec2(tag.number("x"), tag.number("y"))) })
+    "text" => @labels.push(read_label(tag, text, place))
     "circle" => {
       center = place.apply(vec2(tag.number("cx"), tag.number("cy")))
       @fills.push(Fill { color, area: :disk(center, tag.number("r") * place.scale) })
@@ -96,6 +98,19 @@ fn Picture.add(edit self, tag: Tag, text: Str, place: Transform) {
     "rect" => if not @fills.is_empty() { panic("only the background is a rectangle") }
     else => panic("unknown element")
   }
+}
+
+// In type of size 19, a Latin letter is about half as wide as that, and a Japanese one is as wide.
+fn read_label(tag: Tag, text: Str, place: Transform) -> Label {
+  at = place.apply(vec2(tag.number("x"), tag.number("y")))
+  width = text.char_list().sum(letter => if letter.utf8_size() == 1 { 9.5 } else { 19.0 })
+  left = match tag.text("text-anchor") {
+    "end" => at.x - width
+    "middle" => at.x - width / 2.0
+    else => at.x
+  }
+
+  Label { text, at, left, right: left + width }
 }
 
 fn number(text: Str) -> F64 { text.to_float() else panic("expected a number") }
@@ -170,5 +185,5 @@ test "later shapes cover earlier ones, wherever their groups put them" {
   )
   expect [9.0, 11.0, 15.0, 17.0].map(x => picture.color_at(vec2(x, 1.0)) else "nothing")
     == ["red", "blue", "red", "nothing"]
-  expect picture.labels == [Label { text: "a", at: vec2(1.0, 2.0) }]
+  expect picture.labels == [Label { text: "a", at: vec2(1.0, 2.0), left: 1.0, right: 10.5 }]
 }
