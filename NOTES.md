@@ -40,6 +40,7 @@
   that's cut by an underpass.
 - layers.svg has a frame for each change of color or band. If that makes more than eight, it shows
   eight that are evenly spread, from the bare guides to the finished ball.
+- A picture widens to hold a long name. The room is estimated, since the viewer chooses the font.
 - Pictures replace those of the same name in the folder, unless that file is the pattern itself.
 - A length can't be finer than 0.001 mm, nor a thread finer than a hundred-millionth of the
   circumference, where its overlaps would be lost in rounding error.

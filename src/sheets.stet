@@ -1,5 +1,6 @@
 // Lays out the SVG files.
 import markup
+import unicode
 import ./camera { Camera }
 import ./division { Kind }
 import ./layering { Piece }
@@ -43,8 +44,12 @@ fn nearest_to_height(ball: Temari, kind: Kind, height: F64) -> Vector {
 
 const line_height = 30
 
+// The viewer chooses the font, so this is a generous estimate.
+fn text_width(text: Str) -> Int { 13 * unicode.display_width(text) }
+
 fn view_sheet(ball: Temari, exposed: [List<Piece>], view: View) -> Html {
-  lines = legend(ball)
+  width = legend_width(ball)
+  lines = legend(ball, width)
   var placed = List<Html>()
   for index, line in lines {
     placed.push("<g transform=\"translate(920 {170 + index * line_height})\">{line}</g>\n")
@@ -55,50 +60,76 @@ fn view_sheet(ball: Temari, exposed: [List<Piece>], view: View) -> Html {
     <g transform="translate(460 520)">{painting.paint(ball, exposed, view.camera(ball))}</g>
     {placed}
     """
-  document(ball, 1300, max(980, 200 + lines.size * line_height), content)
+  document(ball, 970 + width, max(980, 200 + lines.size * line_height), content)
+}
+
+// A color's name is indented, to leave room for its swatch.
+const swatch_width = 30
+
+// The legend widens if a name would reach the number beside it.
+fn legend_width(ball: Temari) -> Int {
+  var width = 330
+  for skein in ball.skeins() {
+    line = "{skein.dye.name} {report.in_meters(skein.length)}"
+    width = max(width, swatch_width + text_width(line))
+  }
+
+  for index, band in ball.pattern.bands {
+    width = max(width, text_width("{band.name} {report.last_round(ball, index)}"))
+  }
+
+  width
 }
 
 // Returns the lines of the tables of thread lengths and last rounds.
-fn legend(ball: Temari) -> List<Html> {
+fn legend(ball: Temari, width: Int) -> List<Html> {
   skeins = ball.skeins()
-  var lines: List<Html> = [heading("Color", "Thread")]
+  var lines: List<Html> = [heading(width, "Color", "Thread")]
   for skein in skeins {
     color = painting.hex(skein.dye.color)
     lines.push("""
       <circle cx="10" cy="-6" r="10" fill="{color}" stroke="#766c60"/>
-      {entry(30, skein.dye.name, report.in_meters(skein.length))}
+      {entry(swatch_width, width, skein.dye.name, report.in_meters(skein.length))}
       """)
   }
 
-  lines.push(entry(30, "Total", report.in_meters(skeins.sum(skein => skein.length))))
+  total = report.in_meters(skeins.sum(skein => skein.length))
+  lines.push(entry(swatch_width, width, "Total", total))
   lines.push("")
-  lines.push(heading("Band", "Last round"))
+  lines.push(heading(width, "Band", "Last round"))
   for index, band in ball.pattern.bands {
-    lines.push(entry(0, band.name, report.last_round(ball, index)))
+    lines.push(entry(0, width, band.name, report.last_round(ball, index)))
   }
 
   lines
 }
 
-fn heading(left: Str, right: Str) -> Html {
-  "<g font-weight=\"bold\">{entry(0, left, right)}</g><path d=\"M0,8H330\" stroke=\"#cfc5b6\"/>"
+fn heading(width: Int, left: Str, right: Str) -> Html {
+  texts = entry(0, width, left, right)
+  "<g font-weight=\"bold\">{texts}</g><path d=\"M0,8H{width}\" stroke=\"#cfc5b6\"/>"
 }
 
-fn entry(indent: Int, left: Str, right: Str) -> Html {
-  "<text x=\"{indent}\">{left}</text><text x=\"330\" text-anchor=\"end\">{right}</text>"
+fn entry(indent: Int, width: Int, left: Str, right: Str) -> Html {
+  "<text x=\"{indent}\">{left}</text><text x=\"{width}\" text-anchor=\"end\">{right}</text>"
 }
 
 const frame_columns = 4
 const max_frames = 8
-const frame_width = 400
+const min_frame_width = 400
 const frame_height = 450
 
 // Shows the ball as it's worked, from the bare guide circles to the last color.
 fn layers_sheet(ball: Temari, exposed: [List<Piece>]) -> Html {
   lens = View.tilted.camera(ball)
+  ring_counts = spread(color_changes(ball), max_frames)
+  var frame_width = min_frame_width
+  for ring_count in ring_counts {
+    frame_width = max(frame_width, text_width(frame_caption(ball, ring_count)))
+  }
+
   var frames = List<Html>()
-  for index, ring_count in spread(color_changes(ball), max_frames) {
-    x = 230 + index % frame_columns * frame_width
+  for index, ring_count in ring_counts {
+    x = 30 + frame_width / 2 + index % frame_columns * frame_width
     y = 300 + index / frame_columns * frame_height
     frames.push("""
       <g transform="translate({x} {y})">
