@@ -162,6 +162,28 @@ test "a second run replaces every picture of the first" with scenarios {
   })
 }
 
+fn saved_files(folder: Str) -> List<Text?> {
+  ["north", "equator", "south", "tilted", "layers"].map(name => read_file("{folder}/{name}.svg"))
+}
+
+test "whatever fails, each picture is whole, and all are new if the run succeeds" with scenarios {
+  set_time_limit(120s)
+  with_pattern("circumference 30cm\ndivision C8", () => {
+    expect run_command("pattern out").exit_code == 0
+    write_file("pattern", "circumference 40cm\ndivision C8")
+    expect run_command("pattern fresh").exit_code == 0
+    (stale, fresh) = (saved_files("out"), saved_files("fresh"))
+
+    run = simulate(() => run_command("pattern out"))
+    for index, file in saved_files("out") {
+      expect file == fresh[index] or (run.exit_code != 0 and file == stale[index])
+    }
+
+    expect run_command("pattern out").exit_code == 0
+    expect saved_files("out") == fresh
+  })
+}
+
 test "a picture never replaces the pattern" with scenarios {
   with_pattern(two_bands, () => {
     write_file("layers.svg", two_bands)
