@@ -23,8 +23,8 @@
   stitched counterclockwise, which decides the hand of a weave.
 - If two kinds of guide point would stop a band at the same distance, the report names the kind with
   more lines.
-- A side follows a great circle, so a round is a full thread wide at the middle of each side, and is
-  packed a little tighter toward the corners.
+- A side follows a great circle, so a round is a full thread wide where it's nearest the center, and
+  is packed tighter toward the corners. At those of the largest triangles, it's about half as wide.
 - The guide circles lie under every band, and their thread is in the lengths by color. The wrap isn't.
 - Lengths are rounded up to a centimeter, each by itself, so the rows may add up to a little more than
   the total. Two spellings of one color are one row.

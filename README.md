@@ -47,7 +47,7 @@ first, and then the bands, in the order that they're stitched.
 | `shape` | The polygon, from the table below | required |
 | `toward` | For a shape marked †, the kind of point that its corners aim at | required for those |
 | `colors` | A color for each round, where `red*3` is three rounds. The list repeats | required |
-| `start` | The distance from the center to the middle of a side, inside the first round | `0mm` |
+| `start` | The shortest distance from the center to a side, inside the first round | `0mm` |
 | `rounds` | The most rounds to stitch | as many as fit |
 | `limit` | The kind of guide point that the band mustn't pass, with a corner or a side | any kind |
 | `together` | Takes turns with the band above, a round at a time | waits until that one is done |

@@ -1,5 +1,5 @@
 // How a band widens, by one thread in each round, and when it stops. Distances are measured from
-// the center to the middle of a side, and rounds are counted from 0.
+// the center to the nearest point of a side, and rounds are counted from 0.
 import ./length { Microns, PositiveMicrons }
 
 // `room` is the distance at which the band would touch its limiting guide point.

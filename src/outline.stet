@@ -1,7 +1,8 @@
 // The polygon that a band follows around one center, at any size.
 //
-// A polygon's size is its apothem: the distance along the ball from the center to the middle of a
-// side. Its sides are arcs of great circles, since that's how a taut thread lies.
+// A polygon's size is its apothem: the shortest distance along the ball from the center to a side.
+// That's to the side's middle, except in a diamond. The sides are arcs of great circles, since
+// that's how a taut thread lies.
 import ./division { Guides, Kind }
 import ./sphere { Vector }
 
