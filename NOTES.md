@@ -5,7 +5,14 @@
   reach, by a corner or by a side. Neighbors of one band could then never overlap, so a pattern may
   name another kind of point as the limit.
 - **What if a third thread lies on the one that's passed under?** A needle can't go beneath the lower
-  thread and stay above the upper one, so at that spot it goes beneath both.
+  thread and stay above the upper one, so at that spot it goes beneath both. The report still counts
+  it as crossing over the upper one. It could instead count what's drawn, or refuse such a pattern.
+- **Should there be a most rounds that a ball can have?** There's none, since SPEC.md gives none. So
+  a slip such as `thread 0.007mm` on a 30 cm ball runs for minutes, and saves over 200 MB. A larger
+  ball in such thread could use up the memory. A cap would refuse these at once.
+- **Should the five pictures be replaced all together?** Each is replaced whole, one after another.
+  A run that fails or is killed while saving can leave some of the old ball and some of the new, until
+  it's run again. Keeping them together would take a journal in the folder.
 
 ## Rules that must always hold
 1. Every matching center is found, and is stitched exactly once in each round.

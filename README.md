@@ -67,8 +67,8 @@ In the report, a last round of `3 of 10` means that the limit stopped the band e
 how much more it could widen. Thread lengths are of what lies on the ball, so add your own allowance
 for tails and for the small stitch at each corner.
 
-An ordinary ball takes up to a second. The time grows with the square of the number of rounds, so a
-densely woven ball of 2 m around, in 0.5 mm thread, takes about half a minute.
+An ordinary ball takes under a second, or a few if it's densely woven. The time grows with the square
+of the number of rounds, so a woven ball of 2 m around, in 0.5 mm thread, can take half a minute.
 
 ## What's proved and what's tested
 
@@ -82,7 +82,8 @@ Proved, for every run that finishes:
 - A band begins at its start, each round is one thread farther out than the last, and no thread's
   outer edge is beyond the distance to the limit. A band has no more rounds than you asked for, and
   has fewer only if the next wouldn't fit. Reading those numbers, choosing the limit, measuring the
-  distance to it, and turning a distance into a polygon on the ball, is only tested.
+  distance to it, and turning a distance into a polygon on the ball, is only tested. So is
+  accepting every pattern whose bands have room.
 - A band's last round, such as `3` or `3 of 10`, names a round that's on the ball, and there's no
   later one. Printing it beside the right band, in the report and the pictures, is only tested.
 - Each round has the color that its band's list gives it. Reading that list, and drawing the color,
@@ -99,11 +100,14 @@ guide points, polygons, limits and stitching order, and doesn't read the pattern
 - The five saved pictures, on a grid of pixels: the viewpoint and size, the guide circles, and the
   color and edges of the thread that's on top. A fault that falls between those pixels, or is less
   than a pixel wide, could be missed. The highlight and the shadow aren't tested.
-- The report and the legends: last rounds, limits, gaps, crossings and thread lengths.
+- The report and the legends: last rounds, limits, gaps, crossings and thread lengths. Crossings
+  are also tried for pairs of threads that run exactly through guide points, and so meet at corners.
+- That thread of any color shows its edges, and that long names fit, by an estimate of their width.
 - The pictures and the numbers are compared on generated patterns of three bands, and on one tangled
   pattern of four. The patterns in examples/, and a ball of 1 m around, are run to see that they
   give well-formed pictures.
-- Mistakes in a pattern and the exit codes are tested by examples.
+- Mistakes in a pattern and the exit codes are tested by examples. Saving is tested under simulated
+  kills, power cuts and disk failures.
 
 It's checked at run time that the command reads only the pattern and the folder, and writes only in
 the folder.
