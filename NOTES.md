@@ -1,18 +1,12 @@
 # Notes
 
 ## Open questions
-- **Which guide point limits a band?** SPEC.md doesn't say. It's the first one that the band would
-  reach, by a corner or by a side. Neighbors of one band could then never overlap, so a pattern may
-  name another kind of point as the limit.
 - **What if a third thread lies on the one that's passed under?** A needle can't go beneath the lower
   thread and stay above the upper one, so at that spot it goes beneath both. The report still counts
   it as crossing over the upper one. It could instead count what's drawn, or refuse such a pattern.
 - **Should there be a most rounds that a ball can have?** There's none, since SPEC.md gives none. So
   a slip such as `thread 0.007mm` on a 30 cm ball runs for minutes, and saves over 200 MB. A larger
   ball in such thread could use up the memory. A cap would refuse these at once.
-- **Should the five pictures be replaced all together?** Each is replaced whole, one after another.
-  A run that fails or is killed while saving can leave some of the old ball and some of the new, until
-  it's run again. Keeping them together would take a journal in the folder.
 
 ## Rules that must always hold
 1. Every matching center is found, and is stitched exactly once in each round.
@@ -24,6 +18,8 @@
 6. The thread lengths add up all that's stitched, so I don't buy too little.
 
 ## Other rules
+- A band's limit is the first guide point that it reaches, by a corner or by a side, unless the
+  pattern names a kind.
 - A band may touch its limit, but not pass it. One with no room for a single round is a mistake in
   the pattern, and nothing is saved.
 - Within a round, centers are stitched from north to south, and then eastward. Each polygon is
@@ -49,5 +45,6 @@
   eight that are evenly spread, from the bare guides to the finished ball.
 - A picture widens to hold a long name. The room is estimated, since the viewer chooses the font.
 - Pictures replace those of the same name in the folder, unless that file is the pattern itself.
+- The five pictures are replaced one after another, each of them whole.
 - A length can't be finer than 0.001 mm, nor a thread finer than a hundred-millionth of the
   circumference, where its overlaps would be lost in rounding error.

@@ -13,7 +13,9 @@ much thread of each color they take. It saves five pictures in the folder: `nort
 shows the colors building up. There are more patterns in examples/.
 
 It exits with 1 for a mistake in the pattern, 2 for a wrong command line or a pattern that can't be
-read, and 3 if the output can't be written.
+read, and 3 if the output can't be written. The pictures are replaced one after another, so a save
+that fails or is interrupted can leave some of the old ball and some of the new. Run the command
+again after a failed save.
 
 ## Patterns
 
