@@ -65,6 +65,24 @@ test "a band that's stitched along another covers it without crossing it" {
   expect hidden[24..].all(pieces => pieces.is_empty())
 }
 
+test "a thread is beneath all that lies on the one it passes under, and above all below that" {
+  (b_request, c_request, b_with_a, c_with_a, c_with_b) = each(
+    ("", "under a", (864, 0), (0, 864), (1344, 384)),
+    ("", "weave a", (864, 0), (432, 432), (1536, 192)),
+    ("under a", "under a", (0, 864), (0, 864), (1728, 0)),
+    ("under a", "under b", (0, 864), (288, 576), (0, 1728)),
+  )
+
+  square = "shape square; around 8-way; rounds 6;"
+  ball = stitched(
+    "{c8} band a; shape triangle; around 6-way; toward 8-way; start 24mm; rounds 3; colors green;"
+      + "band b; {square} toward 4-way; start 22mm; colors red; {b_request};"
+      + "band c; {square} toward 6-way; start 20mm; colors white; {c_request}"
+  )
+  expect count_crossings(ball).map(pair => (pair.over, pair.under))
+    == [b_with_a, c_with_a, c_with_b]
+}
+
 test "every crossing is counted, for the right bands, and as over or under" (
   division: Division,
   choices: [BandChoice; 3],

@@ -5,6 +5,7 @@ import ./division { Division }
 import ./maker
 import ./plans { Plan }
 import ./report_model
+import ./samples { starflower }
 import ./stack_model { BandChoice }
 import ./view_model { Side, Sight }
 import ./viewer { Picture }
@@ -79,6 +80,40 @@ test "the report counts the crossings of bands that overlap" with scenarios {
         """)
     },
   )
+}
+
+test "hearts that pass under the leaves are told as under the petals on those leaves"
+    with scenarios {
+  with_pattern(starflower + "under leaves", () => {
+    stdout = """
+      C10 ball, 300 mm around, in 0.7 mm thread
+
+      Band    Shape         Centers  Last round  Limit         Gap   Thread
+      leaves  triangle   20 x 6-way          14  10-way    0.62 mm  32.10 m
+      petals  pentagon  12 x 10-way          13  4-way    0.037 mm  18.98 m
+      hearts  pentagon  12 x 10-way           6  6-way   13.231 mm   5.70 m
+
+      Later thread  Earlier thread  Crosses over  Passes under
+      petals        leaves                 20520             0
+      hearts        leaves                     0          7920
+      hearts        petals                     0           960
+
+      Color       Thread
+      goldenrod   4.50 m
+      #2d6a4f    13.01 m
+      #52b788    11.99 m
+      #b7e4c7     4.63 m
+      ivory       8.72 m
+      #f9c5d1     3.91 m
+      #ec7696     4.39 m
+      #b5174b     6.59 m
+      #e9a820     1.67 m
+      #f7d774     1.91 m
+      Total      61.27 m
+
+      """
+    expect run_command("pattern out") == CommandResult { stdout }
+  })
 }
 
 test "a mistake in the pattern exits with 1" with scenarios {

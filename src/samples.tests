@@ -11,6 +11,38 @@ pub fn stitched(lines: Str) -> Temari {
 // On this ball, a millimeter is a degree.
 pub const c8 = "circumference 36cm; division C8; thread 1mm;"
 
+// This is examples/starflower.temari. A line that's added to it belongs to the hearts.
+pub const starflower = """
+  circumference 30cm
+  division C10
+  thread 0.7mm
+  wrap #14213d
+  guides goldenrod
+
+  band leaves
+    shape triangle
+    around 6-way
+    toward 10-way
+    start 7mm
+    colors #2d6a4f*3 #52b788*3 #b7e4c7*2 ivory
+
+  band petals
+    shape pentagon
+    around 10-way
+    toward 4-way
+    start 13mm
+    colors ivory*2 #f9c5d1*3 #ec7696*3 #b5174b*4
+
+  band hearts
+    shape pentagon
+    around 10-way
+    toward 6-way
+    start 9mm
+    rounds 6
+    colors #e9a820*2 #f7d774*2 ivory*2
+
+  """
+
 // Every figure that can be stitched. POLE stands for the division's 8-way or 10-way points.
 pub table Motif | on_c8: Str | on_c10: Str | rest: Str {
   pole_to_six   | "square"   | "pentagon"  | "around POLE; toward 6-way"
