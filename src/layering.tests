@@ -146,3 +146,46 @@ test "any two threads that run through guide points are counted as a walk along 
   plan.bands.push(BandPlan { ..rounds[each(0..rounds.size)], weave: [0] })
   expect count_crossings(stitched(plan.file())) == crossing_model.crossings(plan)
 }
+
+test "a crossing on a third band's edge is judged just inside, and its rounds have no gap" {
+  // Bands b and c make a star, 20.5 mm out. Band a lies along one of them, with its inner edge, the
+  // line between its rounds or its outer edge at that distance.
+  toward = each("4-way", "6-way")
+  (start, over, under) = each(("20.5mm", 48, 0), ("19.5mm", 0, 48), ("18.5mm", 0, 48))
+  square = "shape square; around 8-way; colors red;"
+  ball = stitched(
+    "{c8} band a; {square} toward {toward}; start {start}; rounds 2;"
+      + "band b; {square} toward 4-way; start 20mm; rounds 1;"
+      + "band c; {square} toward 6-way; start 20mm; rounds 1; under a"
+  )
+  expect count_crossings(ball).last() == Crossings { later: 2, earlier: 1, over, under }
+}
+
+type HalfThreads = Int where -4 <= it <= 4
+
+test "crossings along a third band's edges and middles are counted as the threads lie" (
+  division: Division,
+  choices: [BandChoice; 3],
+  follows_last: Bool,
+  shift: HalfThreads,
+) {
+  set_time_limit(120s)
+  var plan = stack_model.plan_of(division, choices)
+
+  // The first band takes the figure of another, and is stitched along it.
+  followed = plan.bands[if follows_last { 2 } else { 1 }]
+  last_start = maker.limit_of(plan, followed).1 - plan.thread
+  start = (followed.start + shift * plan.thread / 2).clamp(0, last_start)
+  plan.bands[0] = BandPlan { ..plan.bands[0], motif: followed.motif, limit: followed.limit, start }
+  expect count_crossings(stitched(plan.file())) == crossing_model.crossings(plan)
+}
+
+test "crossings on the corner lines of a woven band are counted as the threads lie" {
+  // Neighboring octagons cross on the guide circles, which is where other figures have corners.
+  var plan = Plan { division: :c8 }
+  motif = each(Motif.all)
+  plan.bands.push(BandPlan { motif })
+  start = each(23_000, 24_000, 27_000)
+  plan.bands.push(BandPlan { motif: :pole, limit: :pole, start, rounds: 1, weave: [0] })
+  expect count_crossings(stitched(plan.file())) == crossing_model.crossings(plan)
+}

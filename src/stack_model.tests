@@ -11,9 +11,9 @@ import ./sphere { Vector }
 // edge, and 1 at its outer.
 pub data Thread { lap: Size, band: Size, from: Vector, to: Vector, across: F64 }
 
-// Returns the thread that's uppermost at the spot. The needle lays each thread on top of the stack,
-// or else goes beneath the lowest thread there that it was asked to pass under.
-pub fn top_thread(plan: Plan, laps: [Lap], spot: Vector) -> Thread? {
+// Returns the threads at the spot, from the lowest up. The needle lays each thread on top of the
+// stack, or else goes just beneath the lowest thread there that it was asked to pass under.
+pub fn stack_at(plan: Plan, laps: [Lap], spot: Vector) -> List<Thread> {
   var stack = List<Thread>()
   for index, lap in laps {
     (side, apothem) = lap.polygon.locate(spot)
@@ -28,7 +28,11 @@ pub fn top_thread(plan: Plan, laps: [Lap], spot: Vector) -> Thread? {
     stack.insert(depth else stack.size, thread)
   }
 
-  stack.last()
+  stack
+}
+
+pub fn top_thread(plan: Plan, laps: [Lap], spot: Vector) -> Thread? {
+  stack_at(plan, laps, spot).last()
 }
 
 fn is_going_in(thread: Thread, earlier: Thread) -> Bool {
@@ -36,7 +40,7 @@ fn is_going_in(thread: Thread, earlier: Thread) -> Bool {
   thread.to.dot(inward) > thread.from.dot(inward) + 1e-9
 }
 
-pub fn is_asked_under(plan: Plan, later: Size, earlier: Size, is_inbound: Bool) -> Bool {
+fn is_asked_under(plan: Plan, later: Size, earlier: Size, is_inbound: Bool) -> Bool {
   is_woven = plan.bands[later].weave.has(earlier) or plan.bands[earlier].weave.has(later)
   plan.bands[later].under.has(earlier) or (is_woven and is_inbound)
 }
