@@ -1,9 +1,6 @@
 # Notes
 
 ## Open questions
-- **What if a third thread lies on the one that's passed under?** A needle can't go beneath the lower
-  thread and stay above the upper one, so at that spot it goes beneath both. The report still counts
-  it as crossing over the upper one. It could instead count what's drawn, or refuse such a pattern.
 - **Should there be a most rounds that a ball can have?** There's none, since SPEC.md gives none. So
   a slip such as `thread 0.007mm` on a 30 cm ball runs for minutes, and saves over 200 MB. A larger
   ball in such thread could use up the memory. A cap would refuse these at once.
@@ -16,6 +13,7 @@
 4. The last round that I'm told is the last round that's stitched.
 5. Each round lies one thread outside the one before it, with its corners on the guide circles.
 6. The thread lengths add up all that's stitched, so I don't buy too little.
+7. The report's overs and unders are those of the ball that's drawn.
 
 ## Other rules
 - A band's limit is the first guide point that it reaches, by a corner or by a side, unless the
@@ -33,7 +31,8 @@
   the total. Two spellings of one color are one row.
 - A crossing is counted each time that the middle of one thread goes from one side of another's to
   the other side, even at a corner. One that touches it, or lies along it, and turns back isn't counted.
-  Over or under goes by those two threads alone, even if a third takes one of them lower.
+  One that lies along it and goes on to the far side is judged at the end of that stretch where it's
+  inside the other's polygon.
 - In a weave, a side that runs alongside the other, and heads neither in nor out, lies on top.
 - Each view looks from where its caption says, with north upward, and all four are the same size.
   layers.svg looks from where tilted.svg does.

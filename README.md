@@ -69,6 +69,14 @@ In the report, a last round of `3 of 10` means that the limit stopped the band e
 how much more it could widen. Thread lengths are of what lies on the ball, so add your own allowance
 for tails and for the small stitch at each corner.
 
+A new thread goes just beneath the lowest thread that it must pass under at that spot, by `under` or
+by `weave`. So it's also beneath all that lies on that thread. A crossing counts as under if the later
+thread is anywhere beneath the earlier one, at the spot where their middles cross.
+
+If that spot is exactly on a third band's edge or corner line, the crossing is judged a hair along the
+later thread, just inside the earlier thread's polygon. Should the later thread run right along that
+line, it's judged on the side toward its own center. The line between two rounds isn't an edge.
+
 An ordinary ball takes under a second, or a few if it's densely woven. The time grows with the square
 of the number of rounds, so a woven ball of 2 m around, in 0.5 mm thread, can take half a minute.
 

@@ -113,13 +113,14 @@ test "neighbors whose tips barely overlap are found to cross" {
 
 test "threads that cross at their corners are counted" {
   // Each of the 30 pairs of neighbors crosses twice. From a start of 29.6 mm, that's exactly at two
-  // 6-way points, where both decagons have a corner.
-  start = each("29.599mm", "29.6mm", "29.601mm")
-  ball = stitched(
-    "circumference 30cm; division C10; thread 0.8mm; band a; shape decagon; around 10-way;"
-      + "limit 10-way; start {start}; rounds 1; colors red; weave a"
-  )
-  expect count_crossings(ball) == [Crossings { later: 0, earlier: 0, over: 30, under: 30 }]
+  // 6-way points, where both decagons have a corner. So does a third, and the last of the three
+  // always passes under one of the others, which may take it beneath both.
+  start = each(29_599, 29_600, 29_601)
+  band = BandPlan { motif: :pole, limit: :pole, start, rounds: 1, weave: [0] }
+  plan = Plan { division: :c10, circumference: 300_000, thread: 800, bands: [band] }
+  counted = count_crossings(stitched(plan.file()))
+  expect counted == [Crossings { later: 0, earlier: 0, over: 10, under: 50 }]
+  expect counted == crossing_model.crossings(plan)
 }
 
 // Returns every band of one round whose thread runs through the nearest guide points of some kind.

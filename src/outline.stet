@@ -87,10 +87,11 @@ pub fn Outline.perimeter(self, apothem: F64) -> F64 {
 // corner or with a side. Its own center doesn't count.
 pub fn Outline.reach(self, guides: Guides, kind: Kind) -> F64 {
   others = guides.centers(kind).filter(point => not sphere.share_an_axis(point, @center))
-  others.map(point => @apothem_through(point)).min() else panic("each kind has several axes")
+  others.map(point => @side_through(point).1).min() else panic("each kind has several axes")
 }
 
-fn Outline.apothem_through(self, point: Vector) -> F64 {
-  outward = @normals.map(normal => point.dot(normal)).max() else panic("a polygon has sides")
-  outward.atan2(point.dot(@center))
+// Returns the side that passes through the point as the polygon grows, and the apothem just then.
+pub fn Outline.side_through(self, point: Vector) -> (Size, F64) {
+  side = @normals.find_max_by(normal => point.dot(normal)) else panic("a polygon has sides")
+  (side, point.dot(@normals[side]).atan2(point.dot(@center)))
 }

@@ -33,38 +33,68 @@ pub fn strands_of(ring: Ring) -> List<Strand> {
 // doesn't.
 pub fn Strand.enters(self, other: Strand) -> Bool { (@to - @from).dot(other.pole) > tolerance }
 
-// Counts how often the middle of a ring's thread crosses into another ring's polygon. It crosses
-// back out as often. This follows the whole ring, since a thread that meets the other at a corner
-// may go on across it or turn back, and one side alone can't tell which.
-pub fn count_entries(ring: [Strand], polygon: [Strand]) -> Int {
-  last = ring.last_where(side => side.starts_outside(polygon) or side.reaches_inside(polygon))
-    else return 0  // The two lie along each other all the way around.
+// Where one side of a ring crosses into another ring's polygon, or out of it.
+pub data Crossing { side: Size, spot: Vector, is_entering: Bool }
 
-  var entries = 0, is_outside = not last.reaches_inside(polygon)
-  for side in ring {
-    is_outside = is_outside or side.starts_outside(polygon)
-    if is_outside and side.reaches_inside(polygon) {
-      entries += 1
-      is_outside = false
-    }
+// Finds where the middle of a ring's thread crosses into another ring's polygon and back out. This
+// follows the whole ring, since a thread that meets the other at a corner may go on across it or
+// turn back, and one side alone can't tell which.
+pub fn crossings(ring: [Strand], polygon: [Strand]) -> List<Crossing> {
+  var parts = List<Part>(), was_outside = false
+  for side, thread in ring {
+    was_outside = was_outside or thread.starts_outside(polygon)
+    (from, to) = thread.ends_inside(polygon) else continue
+    parts.push(Part { side, from, to, is_from_outside: was_outside })
+    was_outside = false
   }
 
-  entries
+  var found = List<Crossing>()
+  var previous = parts.last() else return found
+  if was_outside { parts[0].is_from_outside = true }  // The ring ends where it began.
+  for part in parts {
+    if part.is_from_outside {
+      found.extend([
+        previous.crossing(ring, is_entering: false),
+        part.crossing(ring, is_entering: true),
+      ])
+    }
+
+    previous = part
+  }
+
+  found
+}
+
+// The part of a ring's side that's inside a polygon. `is_from_outside` says whether the thread has
+// been outside since the part before.
+data Part { side: Size, from: Vector, to: Vector, is_from_outside: Bool }
+
+const hair = tolerance / 10.0
+
+// The ball's symmetry puts many crossings exactly on a third thread's edge or corner line, where
+// rounding error would choose a side. So the spot is a hair along the part, and in case that runs
+// along the line, far less than a hair toward the ring's own center.
+fn Part.crossing(self, ring: [Strand], is_entering: Bool) -> Crossing {
+  inward = ring[@side].pole
+  (end, step) = if is_entering { (sphere.unit(@from), hair) } else { (sphere.unit(@to), -hair) }
+  spot = end + inward.cross(end) * step + inward * (hair / 100.0)
+  Crossing { side: @side, spot, is_entering }
 }
 
 fn Strand.starts_outside(self, polygon: [Strand]) -> Bool {
   polygon.any(side => @from.dot(side.pole) < -tolerance)
 }
 
-// Cuts off what's beyond each of the polygon's sides, and sees whether anything is left.
-fn Strand.reaches_inside(self, polygon: [Strand]) -> Bool {
+// Cuts off what's beyond each of the polygon's sides, and returns the ends of what's left. They're
+// on the straight line between the strand's ends, which is below the ball's surface.
+fn Strand.ends_inside(self, polygon: [Strand]) -> (Vector, Vector)? {
   var from = @from, to = @to
   for side in polygon {
     (start, end) = (from.dot(side.pole), to.dot(side.pole))
-    if max(start, end) <= tolerance { return false }
+    if max(start, end) <= tolerance { return none }
     if start < 0.0 { from = from.mix(to, start / (start - end)) }
     if end < 0.0 { to = to.mix(from, end / (end - start)) }
   }
 
-  true
+  (from, to)
 }

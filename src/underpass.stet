@@ -44,6 +44,26 @@ fn are_woven(requests: [Underpass], a: Size, b: Size) -> Bool {
     or requests.has(Underpass { band: b, other: a, style: :weave })
 }
 
+// What `passes_under` says of one pair of bands, kept for code that asks it millions of times.
+pub type Meeting { is_under_going_in: Bool, is_under_going_out: Bool }
+
+pub fn Meeting.new(requests: [Underpass], later: Size, earlier: Size) -> Meeting {
+  claim every is_entering: Bool {
+    result.is_under(is_entering) == passes_under(requests, later, earlier, is_entering)
+  }
+
+  Meeting {
+    is_under_going_in: passes_under(requests, later, earlier, true),
+    is_under_going_out: passes_under(requests, later, earlier, false),
+  }
+}
+
+pub fn Meeting.is_under(self, is_entering: Bool) -> Bool {
+  if is_entering { @is_under_going_in } else { @is_under_going_out }
+}
+
+pub fn Meeting.is_always_over(self) -> Bool { not @is_under_going_in and not @is_under_going_out }
+
 // Where two polygons cross, one is entering as the other leaves. If they're woven, the same one is
 // on top whichever was stitched first, so two bands that grow together link cleanly.
 pub proof fn weaving_ignores_the_order(requests: [Underpass], a: Size, b: Size, a_enters: Bool) {
