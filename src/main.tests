@@ -131,6 +131,36 @@ test "a band that starts beyond its limit exits with 1" with scenarios {
   })
 }
 
+fn too_many(polygons: Int) -> CommandResult {
+  refusal(
+    1,
+    "the pattern has {polygons} polygons, and a ball may have at most 10000:"
+      + " check 'thread' and 'circumference'",
+  )
+}
+
+// There's room for 500 rounds around each of 20 centers.
+const fine_triangles = """
+  circumference 30cm
+  division C10
+  thread 0.02mm
+  band a
+  shape triangle
+  around 6-way
+  toward 10-way
+  start 7.41mm
+  colors red
+
+  """
+
+test "a ball of just over 10000 polygons exits with 1" with scenarios {
+  decagons = "band b\nshape decagon\naround 10-way\nstart 1mm\nrounds 2\ncolors white"
+  with_pattern("{fine_triangles}rounds 499\n{decagons}", () => {
+    expect run_command("pattern out") == too_many(10_004)
+    expect saved_files("out").all(file => file is none)
+  })
+}
+
 test "a wrong command line or a missing pattern exits with 2" with scenarios {
   with_pattern(two_bands, () => {
     expect run_command("absent out") == refusal(2, "\"absent\": no such file or folder")
