@@ -35,6 +35,9 @@ pub type Temari {
 
   claim is_in_stitching_order(@pattern.bands, @rings)
 
+  // Only a Temari can be drawn or reported, so no larger ball ever is.
+  claim @rings.size <= 10_000
+
 // Where a band goes on this ball, with an outline for each center, and how far it grows.
 pub data Layout { outlines: List<Outline>, limit: Kind, growth: Growth }
 
