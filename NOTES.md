@@ -1,9 +1,7 @@
 # Notes
 
 ## Open questions
-- **Should there be a most rounds that a ball can have?** There's none, since SPEC.md gives none. So
-  a slip such as `thread 0.007mm` on a 30 cm ball runs for minutes, and saves over 200 MB. A larger
-  ball in such thread could use up the memory. A cap would refuse these at once.
+None.
 
 ## Rules that must always hold
 1. Every matching center is found, and is stitched exactly once in each round.
@@ -14,12 +12,15 @@
 5. Each round lies one thread outside the one before it, with its corners on the guide circles.
 6. The thread lengths add up all that's stitched, so I don't buy too little.
 7. The report's overs and unders are those of the ball that's drawn.
+8. A ball of more than 10000 polygons is refused before anything is saved, and no smaller one is
+   refused for its size or cut short.
 
 ## Other rules
 - A band's limit is the first guide point that it reaches, by a corner or by a side, unless the
   pattern names a kind.
 - A band may touch its limit, but not pass it. One with no room for a single round is a mistake in
   the pattern, and nothing is saved.
+- A pattern with too many polygons and another mistake is refused for the other mistake.
 - Within a round, centers are stitched from north to south, and then eastward. Each polygon is
   stitched counterclockwise, which decides the hand of a weave.
 - If two kinds of guide point would stop a band at the same distance, the report names the kind with

@@ -77,6 +77,10 @@ If that spot is exactly on a third band's edge or corner line, the crossing is j
 later thread, just inside the earlier thread's polygon. Should the later thread run right along that
 line, it's judged on the side toward its own center. The line between two rounds isn't an edge.
 
+A ball may have at most 10000 polygons: each band's centers times the rounds that it really gets, added
+up over the bands. More is a mistake in the pattern, and nothing is saved. The usual cause is a slip in
+`thread` or `circumference`.
+
 An ordinary ball takes under a second, or a few if it's densely woven. The time grows with the square
 of the number of rounds, so a woven ball of 2 m around, in 0.5 mm thread, can take half a minute.
 

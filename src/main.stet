@@ -7,7 +7,7 @@ import ./length
 import ./pattern_file
 import ./report
 import ./sheets
-import ./temari { NoRoom, Temari }
+import ./temari { NoRoom, Temari, TooManyPolygons }
 
 // Stitches a temari ball from a pattern, draws it, and reports its rounds and thread.
 data Options {
@@ -27,9 +27,14 @@ fn complain(failure: Failure, message: Str) -> u8 {
   io.report(failure.exit_code, "temari: {system.unquoted_line(message)}")
 }
 
-fn describe(problem: NoRoom) -> Text {
+fn describe_no_room(problem: NoRoom) -> Text {
   room = length.in_millimeters(problem.room)
   "band {problem.band} has no room for a round: it reaches a {problem.limit.label} point at {room}"
+}
+
+fn describe_too_many(problem: TooManyPolygons) -> Text {
+  "the pattern has {problem.count} polygons, and a ball may have at most {temari.max_polygons}:"
+    + " check 'thread' and 'circumference'"
 }
 
 // Replaces earlier pictures, but not a pattern that has a picture's name.
@@ -50,7 +55,13 @@ fn main() -> u8 {
   options = cli.read<Options>("temari") catch e { return cli.report(e) }
   text = io.read_text(options.pattern.path()) catch e { return complain(:bad_input, "{e}") }
   pattern = pattern_file.parse(text) catch e { return complain(:bad_pattern, e.message) }
-  ball = temari.stitch(pattern) catch e { return complain(:bad_pattern, describe(e)) }
+  ball = temari.stitch(pattern) catch e {
+    return complain(:bad_pattern, match e {
+      NoRoom(problem) => describe_no_room(problem)
+      TooManyPolygons(problem) => describe_too_many(problem)
+    })
+  }
+
   save_pictures(ball, options.folder.path(), options.pattern.path()) catch e {
     return complain(:lost_output, "{e}")
   }

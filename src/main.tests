@@ -161,6 +161,29 @@ test "a ball of just over 10000 polygons exits with 1" with scenarios {
   })
 }
 
+test "a slip in the thread's width is refused, and the last ball's pictures are kept"
+    with scenarios {
+  with_pattern(two_bands, () => {
+    expect run_command("pattern out").exit_code == 0
+    before = saved_files("out")
+    write_file("pattern", starflower.replace("0.7mm", "0.007mm"))
+    expect run_command("pattern out") == too_many(45_492)
+    expect saved_files("out") == before
+  })
+}
+
+test "any other mistake is told before the number of polygons" with scenarios {
+  (line, message) = each(
+    ("start 40mm", "band b has no room for a round: it reaches a 4-way point at 25.371 mm"),
+    ("rounds 0", "line 14: '0' isn't a number of rounds, which starts at 1"),
+  )
+
+  too_large = fine_triangles.replace("0.02mm", "0.002mm")
+  with_pattern("{too_large}band b\nshape decagon\naround 10-way\ncolors white\n{line}", () => {
+    expect run_command("pattern out") == refusal(1, message)
+  })
+}
+
 test "a wrong command line or a missing pattern exits with 2" with scenarios {
   with_pattern(two_bands, () => {
     expect run_command("absent out") == refusal(2, "\"absent\": no such file or folder")

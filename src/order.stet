@@ -21,7 +21,11 @@ pub spec fn comes_before(a: Turn, a_stage: Int, b: Turn, b_stage: Int) -> Bool {
   a.center < b.center
 }
 
+pub fn turn_count(bands: [Work]) -> Int { bands.sum(work => work.rounds * work.centers) }
+
 pub fn stitching_order(bands: [Work]) -> List<Turn> {
+  claim result.size == bands.sum(work => work.rounds * work.centers)
+
   // Each center is stitched exactly once per round, and nothing else is stitched.
   claim every turn: Turn {
     result.count(each => each == turn) == if is_needed(bands, turn) { 1 } else { 0 }
@@ -44,7 +48,12 @@ pub fn stitching_order(bands: [Work]) -> List<Turn> {
 
   var turns = List<Turn>()
   for band, work in bands {
+    invariant turns.size == bands[..band].sum(done => done.rounds * done.centers)
+
+    spec earlier_turns = turns.size
     for round in 0..work.rounds {
+      invariant turns.size == earlier_turns + round * work.centers
+
       for center in 0..work.centers {
         invariant has_all_before(turns, bands, band, round, center)
         invariant is_band_by_band(turns)

@@ -47,6 +47,11 @@ pub data Ring { turn: Turn, dye: Dye, outline: Outline, inner: F64, outer: F64 }
 // A band starts so near its limit, or beyond it, that not one round fits.
 pub data NoRoom { band: Text, limit: Kind, room: Microns }
 
+pub const max_polygons = 10_000
+
+// The rounds that fit would make `count` polygons, which is more than a ball may have.
+pub data TooManyPolygons { count: Int }
+
 // The band starts where it was asked to, and has the rounds that were asked for, or all that fit.
 spec fn is_grown_as_asked(pattern: Pattern, band: Band, layout: Layout) -> Bool {
   grown = layout.growth
@@ -87,6 +92,12 @@ spec fn is_in_stitching_order(bands: [Band], rings: [Ring]) -> Bool {
 pub fn stitch(take pattern: Pattern) -> Temari {
   claim if succeeds { identical(result.pattern, pattern) }
 
+  // A ball is only refused for its size if the rounds that it really gets are too many.
+  claim if fails TooManyPolygons { count } {
+    laid_out = pattern.bands.map(band => lay_out(pattern, Guides(pattern.division), band))
+    count > 10_000 and count == laid_out.sum(layout => layout.growth.rounds * layout.outlines.size)
+  }
+
   guides = Guides(pattern.division)
   layouts = pattern.bands.map(band => lay_out(pattern, guides, band))
   work = List.filled_by(layouts.size, band => Work {
@@ -94,6 +105,10 @@ pub fn stitch(take pattern: Pattern) -> Temari {
     rounds: layouts[band].growth.rounds,
     centers: layouts[band].outlines.size,
   })
+
+  // This comes before any turn is listed, since there may be billions.
+  polygons = order.turn_count(work)
+  if polygons > max_polygons { fail TooManyPolygons { count: polygons } }
 
   rings = order.stitching_order(work).map(turn => ring_for(pattern, layouts[turn.band], turn))
   Temari { pattern, guides, layouts, rings }

@@ -57,6 +57,21 @@ test "a band with no room for a round is refused" {
   }
 }
 
+test "a ball may have 10000 polygons, and rounds that don't fit aren't counted" {
+  // Each of the 6 faces has room for 1000 rounds, and there are 8 hexagons.
+  bands = "circumference 80cm; division C8; thread 0.1mm; {faces} colors red; rounds 99999;"
+    + "band b; shape hexagon; around 6-way; colors red;"
+  expect stitched("{bands} rounds 500").rings.size == 10_000
+  expect stitched("{bands} rounds 501") fails TooManyPolygons { count: 10_008 }
+}
+
+test "billions of polygons are counted without being stitched" {
+  bands = List.filled_by(100, index => faces.replace("faces", "b{index}") + "colors red;").join("")
+  expect stitched(
+    "circumference 10000cm; division C8; thread 0.001mm; {bands}"
+  ) fails TooManyPolygons { count: 7_500_000_000 }
+}
+
 test "a thread along the edges of a cube's face is as long as those edges" {
   ball = stitched("{c8} {faces} colors red; start 44.5mm; rounds 1; limit 8-way")
   edge = (1.0 / 3.0).acos().to_degrees() * 1000.0

@@ -1,5 +1,5 @@
 #!/usr/bin/env python3
-"""Runs the built program on each example, and on a very large ball, and parses its pictures."""
+"""Runs the built program on each example, and on very large balls, and parses its pictures."""
 import os
 import subprocess
 from pathlib import Path
@@ -59,3 +59,38 @@ rows = [line.split() for line in draw(Path("large.temari")).splitlines()]
 
 # These decagons reach the 6-way points at an apothem of 36 degrees, which is 200 threads.
 assert rows[3][:6] == ["a", "decagon", "12", "x", "10-way", "200"], rows[3]
+
+# This has exactly as many polygons as a ball may have.
+FULL = """
+circumference 30cm
+division C10
+thread 0.02mm
+band a
+  shape triangle
+  around 6-way
+  toward 10-way
+  start 7.41mm
+  rounds 99999
+  colors red
+"""
+
+Path("full.temari").write_text(FULL)
+assert draw(Path("full.temari")) == """\
+C10 ball, 300 mm around, in 0.02 mm thread
+
+Band  Shape        Centers    Last round  Limit       Gap     Thread
+a     triangle  20 x 6-way  500 of 99999  10-way  0.01 mm  1188.86 m
+
+No threads cross.
+
+Color         Thread
+goldenrod     4.50 m
+red        1188.86 m
+Total      1193.36 m
+"""
+
+# One more round is refused, before even the folder is made.
+Path("over.temari").write_text(FULL.replace("7.41mm", "7.39mm"))
+run = subprocess.run([os.environ["PROGRAM"], "over.temari", "over"], capture_output=True, text=True)
+assert (run.returncode, run.stdout) == (1, "") and "10020 polygons" in run.stderr, run
+assert not Path("over").exists()
