@@ -325,6 +325,21 @@ test "every saved view of any ball shows the thread that's on top" (
   expect_true_views(stack_model.plan_of(division, choices), 12)
 }
 
+test "no highlight or shadow hides the starflower's colors" with scenarios {
+  with_pattern(starflower + "under leaves", () => {
+    expect run_command("pattern out").exit_code == 0
+    for side in Side.all {
+      picture = saved_picture(side.name)
+      for index in 0..40 * 40 {
+        offset = vec2(F64(index % 40) - 19.5, F64(index / 40) - 19.5) / 20.0
+        if offset.length() >= 1.0 { continue }
+        tint = picture.tint_at(vec2(460.0, 520.0) + offset * 400.0)
+        expect view_model.shows_the_color(tint, offset.length())
+      }
+    }
+  })
+}
+
 // Each frame has to show the ball just after the round that its caption names.
 fn expect_true_layers(plan: Plan, rows: Size) {
   laps = maker.stitch(plan)

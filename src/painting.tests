@@ -6,7 +6,13 @@ import ./plans { Plan }
 import ./samples { stitched }
 import ./sphere { Vector }
 import ./stack_model { BandChoice }
-import ./viewer { Pixel }
+import ./view_model
+import ./viewer { Picture, Pixel }
+
+fn picture_from_the_x_axis(ball: Temari) -> Picture {
+  lens = Camera.above(Vector { x: 1.0, y: 0.0, z: 0.0 })
+  viewer.open(definitions.xml() + paint(ball, layering.exposed_pieces(ball), lens).xml())
+}
 
 // The camera is on the x axis.
 fn top_lap_at(plan: Plan, laps: [Lap], pixel: Pixel) -> Size? {
@@ -17,9 +23,9 @@ fn top_lap_at(plan: Plan, laps: [Lap], pixel: Pixel) -> Size? {
 
 fn expect_the_needles_color(plan: Plan, pixels: [Pixel]) {
   (ball, laps) = (stitched(plan.file()), maker.stitch(plan))
-  lens = Camera.above(Vector { x: 1.0, y: 0.0, z: 0.0 })
-  picture = viewer.open(paint(ball, layering.exposed_pieces(ball), lens).text())
+  picture = picture_from_the_x_axis(ball)
   for pixel in pixels {
+    expect view_model.shows_the_color(picture.tint_at(pixel), pixel.length() / 400.0)
     top = top_lap_at(plan, laps, pixel)
 
     // Coordinates are rounded, so a thread's very edge may go either way.
@@ -82,8 +88,7 @@ fn shades_of(dye: Str) -> List<(Color, Color)> {
     "circumference 36cm; division C8; thread 4mm; guides {dye}; band a; shape square;"
       + "around 8-way; toward 6-way; start 30mm; rounds 1; colors {dye}"
   )
-  lens = Camera.above(Vector { x: 1.0, y: 0.0, z: 0.0 })
-  picture = viewer.open(paint(ball, layering.exposed_pieces(ball), lens).text())
+  picture = picture_from_the_x_axis(ball)
 
   // These are degrees east and south of the square's center.
   shades = [(30.2, 0.0), (32.0, 0.0), (20.0, 1.8), (20.0, 0.0)].map(((east, south)) => {

@@ -7,7 +7,7 @@ import ./plans { Plan }
 import ./solids
 import ./sphere { Vector }
 import ./stack_model
-import ./viewer { Picture, Pixel }
+import ./viewer { Picture, Pixel, Tint }
 
 // Where the ball is on the page, and the point on it that faces the viewer.
 pub data Sight { eye: Vector, middle: Pixel, radius: F64 }
@@ -54,6 +54,13 @@ fn is_thread(shown: Color, dye: Color, across: F64) -> Bool {
   -0.1 < darkening < if from_edge <= 0.2 { 0.2 } else { 0.01 }
 }
 
+// Whether a thread's color can still be told through the highlight and the shadow. `from_middle` is
+// 1 at the ball's rim, and only toward there may the shadow deepen, until it takes half of the
+// color.
+pub fn shows_the_color(tint: Tint, from_middle: F64) -> Bool {
+  tint.white <= 0.15 and tint.black <= max(0.15, 0.5 * from_middle)
+}
+
 fn is_right(shown: Text?, plan: Plan, laps: [Lap], spot: Vector?) -> Bool {
   point = spot else return shown is none
   color = colors.parse(shown else "") else return false
@@ -67,7 +74,7 @@ fn is_right(shown: Text?, plan: Plan, laps: [Lap], spot: Vector?) -> Bool {
 }
 
 // Compares the picture with these laps, on a grid of pixels over the ball and just past its rim.
-// Coordinates are rounded, so a pixel only counts as wrong if those right beside it are too.
+// Coordinates are rounded, so a color only counts as wrong if those right beside it are too.
 pub fn wrong_pixels(
   picture: Picture,
   sight: Sight,
@@ -82,6 +89,11 @@ pub fn wrong_pixels(
   })
 
   grid.filter(pixel => {
+    from_middle = (pixel - sight.middle).length() / sight.radius
+    if from_middle < 1.0 and not shows_the_color(picture.tint_at(pixel), from_middle) {
+      return true
+    }
+
     not nudges.any(nudge => {
       is_right(picture.color_at(pixel + nudge), plan, laps, sight.spot_at(pixel + nudge))
     })

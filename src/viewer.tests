@@ -1,5 +1,5 @@
-// Reads an SVG as a viewer would, to find the color at a pixel and where each text is. It panics at
-// any element or attribute that it doesn't know, since that might change the picture.
+// Reads an SVG as a viewer would, to find a pixel's color and tint, and where each text is. It
+// panics at any element or attribute that it doesn't know, since that might change the picture.
 import vectors { Vec2, vec2 }
 
 pub type Pixel = Vec2<F64>
@@ -10,6 +10,18 @@ data Border { points: List<Pixel>, low: Pixel, high: Pixel }
 type Area = disk(Pixel, F64) | path(List<Border>)
 data Fill { color: Text, area: Area }
 
+// `whiteness` is 1 for white, and 0 for black.
+data Stop { offset: F64, whiteness: F64, opacity: F64 }
+
+// `center` and `radius` are fractions of the box around the shape that the gradient fills.
+data Gradient { center: Vec2<F64>, radius: F64, stops: List<Stop> = [] }
+
+// An ellipse that's filled with a gradient. It lies over the picture's first `fills_below` fills.
+data Glaze { center: Pixel, radii: Pixel, gradient: Gradient, fills_below: Size }
+
+// The fractions of a pixel's color that highlights and shadows replace with white and with black.
+pub data Tint { white: F64 = 0.0, black: F64 = 0.0 }
+
 // `left` and `right` are about where the text begins and ends.
 pub data Label { text: Text, at: Pixel, left: F64, right: F64 }
 
@@ -18,6 +30,8 @@ pub type Picture {
   pub readonly size: Pixel = vec2(0.0, 0.0),
   pub readonly labels: List<Label> = [],
   fills: List<Fill> = [],
+  gradients: List<(Text, Gradient)> = [],
+  glazes: List<Glaze> = [],
 }
 
 data Transform { offset: Pixel, scale: F64 }
@@ -40,7 +54,7 @@ fn Transform.then(self, text: Str) -> Transform {
 }
 
 const known_attributes = "xmlns viewBox font-family font-size font-weight text-anchor fill stroke"
-  + " transform d x y cx cy r rx ry width height"
+  + " transform d x y cx cy r rx ry width height id offset stop-color stop-opacity"
 
 data Tag { name: Text, attributes: Map<Text, Text> }
 
@@ -59,21 +73,23 @@ fn read_tag(source: Str) -> Tag {
 
 fn Tag.text(self, key: Str) -> Text { @attributes.get(key) else "" }
 
-fn Tag.number(self, key: Str) -> F64 { number(@attributes.get(key) else "0") }
+fn Tag.number(self, key: Str, default: Str = "0") -> F64 {
+  number(@attributes.get(key) else default)
+}
 
 pub fn open(svg: Str) -> Picture {
-  (before_definitions, rest) = svg.cut_text("<defs>")
-  drawn = "{before_definitions}{(rest else "").cut_text("</defs>").1 else ""}"
   var picture = Picture {}
   var groups: List<Transform> = [Transform { offset: vec2(0.0, 0.0), scale: 1.0 }]
-  for part in drawn.split('<') {
+  for part in svg.split('<') {
     (source, some(text)) = part.cut('>') else continue
     tag = read_tag(source)
     place = groups[groups.size - 1].then(tag.text("transform"))
     match tag.name {
       "g" => groups.push(place)
       "/g" => groups.truncate(groups.size - 1)
-      "/text" | "/svg" => {}
+      "radialGradient" => picture.gradients.push((tag.text("id"), read_gradient(tag)))
+      "stop" => picture.gradients[picture.gradients.size - 1].1.stops.push(read_stop(tag))
+      "defs" | "/defs" | "/radialGradient" | "/text" | "/svg" => {}
       else => picture.add(tag, text, place)
     }
   }
@@ -83,7 +99,7 @@ pub fn open(svg: Str) -> Picture {
 
 fn Picture.add(edit self, tag: Tag, text: Str, place: Transform) {
   color = tag.text("fill")
-  if color.starts_with("url(") { return }  // Shadows and highlights only tint what's below them.
+  if color.starts_with("url(") { return @add_glaze(tag, place) }
   match tag.name {
     "svg" => @size = read_pixel(tag.text("viewBox").trim_prefix("0 0 ").replace(" ", ","))
     "text" => @labels.push(read_label(tag, text, place))
@@ -97,6 +113,52 @@ fn Picture.add(edit self, tag: Tag, text: Str, place: Transform) {
     }
     "rect" => if not @fills.is_empty() { panic("only the background is a rectangle") }
     else => panic("unknown element")
+  }
+}
+
+fn read_gradient(tag: Tag) -> Gradient {
+  center = vec2(tag.number("cx", "0.5"), tag.number("cy", "0.5"))
+  Gradient { center, radius: tag.number("r", "0.5") }
+}
+
+fn read_stop(tag: Tag) -> Stop {
+  whiteness = match tag.text("stop-color") {
+    "#fff" => 1.0
+    "#000" | "" => 0.0
+    else => panic("colored light would change a thread's hue")
+  }
+
+  Stop { offset: tag.number("offset"), whiteness, opacity: tag.number("stop-opacity", "1") }
+}
+
+fn Picture.add_glaze(edit self, tag: Tag, place: Transform) {
+  (_, gradient) = @gradients.first_where(((id, _)) => tag.text("fill") == "url(#{id})")
+    else panic("unknown gradient")
+  radii = match tag.name {
+    "circle" => vec2(tag.number("r"), tag.number("r"))
+    "ellipse" => vec2(tag.number("rx"), tag.number("ry"))
+    else => panic("only a round shape has a gradient")
+  }
+
+  center = place.apply(vec2(tag.number("cx"), tag.number("cy")))
+  @glazes.push(Glaze { center, radii: radii * place.scale, gradient, fills_below: @fills.size })
+}
+
+// Returns the color and opacity at a pixel, or none if that's outside the ellipse.
+fn Glaze.stop_at(self, pixel: Pixel) -> Stop? {
+  from_center = vec2((pixel.x - @center.x) / @radii.x, (pixel.y - @center.y) / @radii.y)
+  if from_center.length() >= 1.0 { return none }
+
+  in_box = (from_center + vec2(1.0, 1.0)) / 2.0
+  offset = (in_box - @gradient.center).length() / @gradient.radius
+  before =
+    @gradient.stops.last_where(stop => stop.offset <= offset) else return @gradient.stops.first()
+  after = @gradient.stops.first_where(stop => stop.offset > offset) else return before
+  share = (offset - before.offset) / (after.offset - before.offset)
+  Stop {
+    offset,
+    whiteness: before.whiteness + (after.whiteness - before.whiteness) * share,
+    opacity: before.opacity + (after.opacity - before.opacity) * share,
   }
 }
 
@@ -160,14 +222,27 @@ fn Border.winding(self, pixel: Pixel) -> Int {
   turns
 }
 
-// Returns none where the background shows.
-pub fn Picture.color_at(self, pixel: Pixel) -> Text? {
-  top = try @fills.last_where(fill => match fill.area {
+fn Picture.top_fill(self, pixel: Pixel) -> Size? {
+  @fills.find_last_where(fill => match fill.area {
     :disk(center, radius) => (pixel - center).length() < radius
     :path(borders) => borders.sum(border => border.winding(pixel)) != 0
   })
+}
 
-  top.color
+// Returns the color before it's tinted, or none where the background shows.
+pub fn Picture.color_at(self, pixel: Pixel) -> Text? { @fills[try @top_fill(pixel)].color }
+
+pub fn Picture.tint_at(self, pixel: Pixel) -> Tint {
+  var tint = Tint {}
+  top = @top_fill(pixel)
+  for glaze in @glazes {
+    if top is some(fill) and fill >= glaze.fills_below { continue }
+    stop = glaze.stop_at(pixel) else continue
+    tint.white += (stop.whiteness - tint.white) * stop.opacity
+    tint.black += (1.0 - stop.whiteness - tint.black) * stop.opacity
+  }
+
+  tint
 }
 
 // Returns the texts of each line of the page.
@@ -186,4 +261,14 @@ test "later shapes cover earlier ones, wherever their groups put them" {
   expect [9.0, 11.0, 15.0, 17.0].map(x => picture.color_at(vec2(x, 1.0)) else "nothing")
     == ["red", "blue", "red", "nothing"]
   expect picture.labels == [Label { text: "a", at: vec2(1.0, 2.0), left: 1.0, right: 10.5 }]
+}
+
+test "a gradient tints what's below it, and not what's painted later" {
+  picture = open(
+    `<defs><radialGradient id="a"><stop offset="0" stop-color="#fff"/>`
+      + `<stop offset="1" stop-opacity="0.5"/></radialGradient></defs><circle r="9" fill="red"/>`
+      + `<circle r="4" fill="url(#a)"/><circle cx="-2" r="1" fill="blue"/>`
+  )
+  expect [0.0, 2.0, 5.0, -2.0].map(x => picture.tint_at(vec2(x, 0.0)))
+    == [Tint { white: 1.0 }, Tint { white: 0.375, black: 0.375 }, Tint {}, Tint {}]
 }
