@@ -39,8 +39,8 @@ None.
   layers.svg looks from where tilted.svg does.
 - A thread is drawn with dark edges and a lighter middle, even if it's black, so that you can see
   which of two of one color is on top.
-- Coordinates are rounded to a tenth of a pixel, which can leave a seam about that wide in a thread
-  that's cut by an underpass.
+- Coordinates are rounded to a hundredth of a pixel, and an edge follows its arc to within a tenth.
+  That can leave a hairline seam in a thread that's cut by an underpass.
 - layers.svg has a frame for each change of color or band. If that makes more than eight, it shows
   eight that are evenly spread, from the bare guides to the finished ball.
 - A picture widens to hold a long name. The room is estimated, since the viewer chooses the font.

@@ -15,5 +15,5 @@ test "the back of the ball isn't drawn" {
 
 test "a long edge bends with the ball" {
   octant = Patch { corners: [front, east, sphere.north] }
-  expect Camera.above(front).patch_path(octant).contains(" 282.8,-282.8Q")
+  expect Camera.above(front).patch_path(octant).contains(" 282.84,-282.84Q")
 }

@@ -21,26 +21,28 @@ fn top_lap_at(plan: Plan, laps: [Lap], pixel: Pixel) -> Size? {
   stack_model.top_thread(plan, laps, spot)?.lap
 }
 
+// Whether the model has another thread on top within half a pixel. That may be a thin wedge of one.
+fn is_at_an_edge(plan: Plan, laps: [Lap], pixel: Pixel) -> Bool {
+  top = top_lap_at(plan, laps, pixel)
+  [vec2(1.0, 1.0), vec2(1.0, -1.0), vec2(-1.0, 1.0), vec2(-1.0, -1.0)].any(direction => {
+    [0.5, 0.1, 0.02].any(step => top_lap_at(plan, laps, pixel + direction * step) != top)
+  })
+}
+
 fn expect_the_needles_color(plan: Plan, pixels: [Pixel]) {
   (ball, laps) = (stitched(plan.file()), maker.stitch(plan))
   picture = picture_from_the_x_axis(ball)
   for pixel in pixels {
     expect view_model.shows_the_color(picture.tint_at(pixel), pixel.length() / 400.0)
-    top = top_lap_at(plan, laps, pixel)
 
     // Coordinates are rounded, so a thread's very edge may go either way.
-    nearby = [vec2(0.5, 0.5), vec2(0.5, -0.5), vec2(-0.5, 0.5), vec2(-0.5, -0.5)]
-    if nearby.any(offset => top_lap_at(plan, laps, pixel + offset) != top) { continue }
+    if is_at_an_edge(plan, laps, pixel) { continue }
 
+    top = top_lap_at(plan, laps, pixel)
     dye = top.map(index => plans.dye(laps[index].band, laps[index].round)) else plans.guides
     var allowed = Strip.all.map(strip => hex(strip.tint(dye)))
     if top is none { allowed.push(plans.hex(plans.wrap)) }
-
-    // Rounding can also open a hairline between two pieces of one thread. The color then has to be
-    // right on both sides of it.
-    expect [vec2(0.0, 0.0), vec2(0.25, 0.0), vec2(0.0, 0.25)].any(step => {
-      [pixel - step, pixel + step].all(beside => allowed.has(picture.color_at(beside) else ""))
-    })
+    expect allowed.has(picture.color_at(pixel) else "")
   }
 }
 
@@ -79,7 +81,40 @@ test "the seam between two pieces of one thread is only a hairline" {
       requests: [:over, :under, :under],
     },
   ])
-  expect_the_needles_color(plan, [vec2(218.8864, -180.2774)])
+
+  pixel = vec2(218.8864, -180.2774)
+  expect not is_at_an_edge(plan, maker.stitch(plan), pixel)
+  expect_the_needles_color(plan, [pixel])
+
+  // The seam runs just beside that pixel. This measures it, in thousandths of a pixel.
+  picture = picture_from_the_x_axis(stitched(plan.file()))
+  across = List.filled_by(600, step => pixel + vec2(F64(step - 300) / 1000.0, 0.0))
+  expect across.count(beside => picture.color_at(beside) != picture.color_at(pixel)) <= 30
+}
+
+test "a pixel beside a thin wedge of another thread is at an edge" {
+  first = BandChoice {
+    motif: :pole_to_four,
+    limit: :four,
+    start: 4,
+    rounds: 1,
+    is_together: false,
+    requests: [:under, :weave, :over],
+  }
+
+  plan = stack_model.plan_of(:c10, [
+    first,
+    BandChoice {
+      ..first,
+      motif: :hexagon,
+      limit: :pole,
+      start: 6,
+      rounds: 3,
+      requests: [:under; 3],
+    },
+    BandChoice { ..first, motif: :six_to_four, start: 6 },
+  ])
+  expect is_at_an_edge(plan, maker.stitch(plan), vec2(206.7624, -189.8693))
 }
 
 // Returns the colors at the edge and at the middle of a band's thread, and then of a guide circle.
