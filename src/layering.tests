@@ -190,3 +190,13 @@ test "crossings on the corner lines of a woven band are counted as the threads l
   plan.bands.push(BandPlan { motif: :pole, limit: :pole, start, rounds: 1, weave: [0] })
   expect count_crossings(stitched(plan.file())) == crossing_model.crossings(plan)
 }
+
+test "at a crossing, bands that were worked together are stacked in the order of their rounds" {
+  bands: List<BandPlan> = [
+    BandPlan { motif: :six_to_pole, start: 24_000, rounds: 3 },
+    BandPlan { motif: :pole_to_four, start: 22_000, rounds: 6, is_together: true },
+    BandPlan { motif: :pole_to_six, start: 20_000, rounds: 6, under: [each(0, 1)] },
+  ]
+  plan = Plan { division: :c8, circumference: 360_000, thread: 1000, bands }
+  expect count_crossings(stitched(plan.file())) == crossing_model.crossings(plan)
+}
