@@ -70,19 +70,20 @@ how much more it could widen. Thread lengths are of what lies on the ball, so ad
 for tails and for the small stitch at each corner.
 
 A new thread goes just beneath the lowest thread that it must pass under at that spot, by `under` or
-by `weave`. So it's also beneath all that lies on that thread. A crossing counts as under if the later
-thread is anywhere beneath the earlier one, at the spot where their middles cross.
+by `weave`. So it's also beneath all that lies on that thread. A crossing counts as under if the
+later thread is anywhere beneath the earlier one, at the spot where their middles cross.
 
-If that spot is exactly on a third band's edge or corner line, the crossing is judged a hair along the
-later thread, just inside the earlier thread's polygon. Should the later thread run right along that
-line, it's judged on the side toward its own center. The line between two rounds isn't an edge.
+If that spot is exactly on a third band's edge or corner line, the crossing is judged a hair along
+the later thread, just inside the earlier thread's polygon. Should the later thread run right along
+that line, it's judged on the side toward its own center. The line between two rounds isn't an edge.
 
-A ball may have at most 10000 polygons: each band's centers times the rounds that it really gets, added
-up over the bands. More is a mistake in the pattern, and nothing is saved. The usual cause is a slip in
-`thread` or `circumference`.
+A ball may have at most 10000 polygons: each band's centers times the rounds that it really gets,
+added up over the bands. More is a mistake in the pattern, and nothing is saved. The usual cause is
+a slip in `thread` or `circumference`.
 
 An ordinary ball takes under a second, or a few if it's densely woven. The time grows with the square
-of the number of rounds, so a woven ball of 2 m around, in 0.5 mm thread, can take half a minute.
+of the number of rounds, so a densely woven ball of 10000 polygons can take half a minute, or longer
+if it has dozens of bands.
 
 ## What's proved and what's tested
 
@@ -98,6 +99,9 @@ Proved, for every run that finishes:
   has fewer only if the next wouldn't fit. Reading those numbers, choosing the limit, measuring the
   distance to it, and turning a distance into a polygon on the ball, is only tested. So is
   accepting every pattern whose bands have room.
+- No finished ball has more than 10000 polygons. A pattern is refused for its size only if the rounds
+  that its bands really get make more than that, and the refusal has their exact count. Printing
+  that count, refusing at once and leaving the folder alone, is only tested.
 - A band's last round, such as `3` or `3 of 10`, names a round that's on the ball, and there's no
   later one. Printing it beside the right band, in the report and the pictures, is only tested.
 - Each round has the color that its band's list gives it. Reading that list, and drawing the color,
@@ -105,21 +109,25 @@ Proved, for every run that finishes:
 - The rule for two threads puts the later on top, unless an underpass was requested between their
   bands, and never ignores a request. In a weave, the later thread passes under only on its way in.
   So where one woven thread heads in as the other heads out, the same one is on top whichever came
-  first. Reading the requests, finding where threads meet and which way they're heading, and drawing
-  that, is only tested.
+  first. Reading the requests, finding where threads meet and which way they're heading, stacking
+  three or more, and drawing and counting that, is only tested.
 
 The rest is only tested, mostly against a model of a maker and a needle. The model has its own
 guide points, polygons, limits and stitching order, and doesn't read the pattern file.
 - The guide circles and centers, and every shape out to every limit, on both divisions.
 - The five saved pictures, on a grid of pixels: the viewpoint and size, the guide circles, and the
   color and edges of the thread that's on top. A fault that falls between those pixels, or is less
-  than a pixel wide, could be missed. The highlight and the shadow aren't tested.
+  than a pixel wide, could be missed. The color is also judged at single pixels, away from the
+  threads' edges, and one seam is measured.
+- That the highlight and the shadow leave the colors showing. How they look isn't tested.
 - The report and the legends: last rounds, limits, gaps, crossings and thread lengths. Crossings
-  are also tried for pairs of threads that run exactly through guide points, and so meet at corners.
+  are also tried for pairs of threads that run exactly through guide points, and so meet at corners,
+  and on a third band's edges and corner lines. Overs and unders are compared with the same stack of
+  threads as the pictures are.
 - That thread of any color shows its edges, and that long names fit, by an estimate of their width.
 - The pictures and the numbers are compared on generated patterns of three bands, and on one tangled
-  pattern of four. The patterns in examples/, and a ball of 1 m around, are run to see that they
-  give well-formed pictures.
+  pattern of four. The patterns in examples/, a ball of 1 m around and one of exactly 10000
+  polygons are run to see that they give well-formed pictures.
 - Mistakes in a pattern and the exit codes are tested by examples. Saving is tested under simulated
   kills, power cuts and disk failures.
 
