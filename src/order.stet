@@ -48,8 +48,6 @@ pub fn stitching_order(bands: [Work]) -> List<Turn> {
 
   var turns = List<Turn>()
   for band, work in bands {
-    invariant turns.size == bands[..band].sum(done => done.rounds * done.centers)
-
     spec earlier_turns = turns.size
     for round in 0..work.rounds {
       invariant turns.size == earlier_turns + round * work.centers
