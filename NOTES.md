@@ -14,13 +14,20 @@ None.
 7. The report's overs and unders are those of the ball that's drawn.
 8. A ball of more than 10000 polygons is refused before anything is saved, and no smaller one is
    refused for its size or cut short.
+9. Following the worksheet's steps stitches the ball that's drawn: every round once, in its order,
+   color and place.
+10. Every round at every center comes from exactly one piece, which is long enough for all of its
+    rounds, and no longer than the needleful.
+11. What the worksheet tells me to buy is exactly what it tells me to cut.
 
 ## Other rules
 - A band's limit is the first guide point that it reaches, by a corner or by a side, unless the
   pattern names a kind.
 - A band may touch its limit, but not pass it. One with no room for a single round is a mistake in
   the pattern, and nothing is saved.
-- A pattern with too many polygons and another mistake is refused for the other mistake.
+- A pattern with too many polygons and another mistake is refused for the other mistake, unless that's
+  a round that needs more than the needleful, which comes last of all.
+- A mistake in the pattern, even a short needleful, is told before any trouble with the folder.
 - Within a round, centers are stitched from north to south, and then eastward. Each polygon is
   stitched counterclockwise, which decides the hand of a weave.
 - If two kinds of guide point would stop a band at the same distance, the report names the kind with
@@ -28,8 +35,11 @@ None.
 - A side follows a great circle, so a round is a full thread wide where it's nearest the center, and
   is packed tighter toward the corners. At those of the largest triangles, it's about half as wide.
 - The guide circles lie under every band, and their thread is in the lengths by color. The wrap isn't.
-- Lengths are rounded up to a centimeter, each by itself, so the rows may add up to a little more than
-  the total. Two spellings of one color are one row.
+- The report's lengths are rounded up to a centimeter, each by itself, so the rows may add up to a
+  little more than the total. Two spellings of one color are one row.
+- A band that passes under or weaves with itself is in its own Passes from its first round on.
+- Passes lists only what was asked for, and not the bands that an underpass also takes a thread beneath.
+- A guide circle's piece has two tails and no bites.
 - A crossing is counted each time that the middle of one thread goes from one side of another's to
   the other side, even at a corner. One that touches it, or lies along it, and turns back isn't counted.
   One that lies along it and goes on to the far side is judged at the end of that stretch where it's
