@@ -42,6 +42,9 @@ first, and then the bands, in the order that they're stitched.
 | `thread` | The thread's width | `0.7mm` |
 | `wrap` | The bare ball's color, as a CSS name or as `#rrggbb` | dark blue |
 | `guides` | The guide circles' color | `goldenrod` |
+| `bite` | For the worksheet, the thread that each corner's stitch takes. It may be zero | `2mm` |
+| `tail` | For the worksheet, the spare at each end of a piece. It may be zero | `5cm` |
+| `needleful` | For the worksheet, the longest piece that you'll stitch with | `100cm` |
 
 | A band | | If it's left out |
 |-|-|-|

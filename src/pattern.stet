@@ -12,6 +12,9 @@ pub data Pattern {
   thread_width: PositiveMicrons,
   wrap: Dye,
   guides: Dye,
+  bite: Microns,               // The thread that each corner's stitch takes.
+  tail: Microns,               // The spare at each end of a piece.
+  needleful: PositiveMicrons,  // The longest piece that the maker will stitch with.
   bands: List<Band>,
   underpasses: List<Underpass>,
 }

@@ -9,7 +9,9 @@ import ./underpass { Style, Underpass }
 
 pub data Mistake { message: Text }
 
-const ball_keywords: List<Text> = ["circumference", "division", "thread", "wrap", "guides"]
+const ball_keywords: List<Text> = [
+  "circumference", "division", "thread", "wrap", "guides", "bite", "tail", "needleful",
+]
 
 const band_keywords: List<Text> = [
   "shape", "around", "toward", "colors", "start", "rounds", "limit", "together", "under", "weave",
@@ -40,6 +42,9 @@ fn pattern_of(sections: [Section]) -> Pattern {
 
   wrap = ball.or_default("wrap", "#1c2541").dye()
   guides = ball.or_default("guides", "goldenrod").dye()
+  bite = ball.or_default("bite", "2mm").length()
+  tail = ball.or_default("tail", "5cm").length()
+  needleful = ball.or_default("needleful", "100cm").positive_length()
 
   var bands = List<Band>(), underpasses = List<Underpass>()
   for index, section in sections[1..] {
@@ -50,7 +55,18 @@ fn pattern_of(sections: [Section]) -> Pattern {
     underpasses.append(section.underpasses(bands))
   }
 
-  Pattern { circumference, division, thread_width, wrap, guides, bands, underpasses }
+  Pattern {
+    circumference,
+    division,
+    thread_width,
+    wrap,
+    guides,
+    bite,
+    tail,
+    needleful,
+    bands,
+    underpasses,
+  }
 }
 
 // A band that says `together` is in the same stage as the band above it, however many are already

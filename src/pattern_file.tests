@@ -8,6 +8,9 @@ const every_setting = """
   thread 0.5mm
   wrap black
   guides #c0c0c0
+  bite 1.5mm
+  tail 4cm
+  needleful 60cm
 
   band stars
     shape pentagon
@@ -36,6 +39,7 @@ test "every setting is read" {
   parsed = parse(every_setting)
   expect (parsed.circumference, parsed.division, parsed.thread_width) == (305_000, :c10, 500)
   expect (parsed.wrap.color.rgba, parsed.guides.color.rgba) == (0x000000ff, 0xc0c0c0ff)
+  expect (parsed.bite, parsed.tail, parsed.needleful) == (1500, 40_000, 600_000)
 
   stars = parsed.bands[0]
   expect stars.figure == Figure { shape: :pentagon, around: :ten_way, toward: [:four_way] }
@@ -58,6 +62,7 @@ test "settings that are left out have defaults" {
   parsed = parse(ball + band + band.replace("band a", "band b"))
   expect parsed.thread_width == 700
   expect (parsed.wrap.color.rgba, parsed.guides.name) == (0x1c2541ff, "goldenrod")
+  expect (parsed.bite, parsed.tail, parsed.needleful) == (2000, 50_000, 1_000_000)
   expect (parsed.bands[0].start, parsed.bands[0].rounds, parsed.bands[0].limit) == (0, none, none)
   expect parsed.bands[0].stage < parsed.bands[1].stage
 }
@@ -78,7 +83,18 @@ test "a mistake in the ball says what to write" {
   expect mistake_in(ball + "wrap transparent")
     == "line 3: 'transparent' isn't a solid color, such as crimson or #f4a6b8"
   expect mistake_in(ball + "size 9cm")
-    == "line 3: the ball has no setting 'size', only circumference, division, thread, wrap, guides"
+    == "line 3: the ball has no setting 'size', only circumference, division, thread, wrap, guides,"
+      + " bite, tail, needleful"
+}
+
+test "a bite and a tail may be zero, but not a needleful" {
+  parsed = parse(ball + "bite 0mm\ntail 0cm")
+  expect (parsed.bite, parsed.tail) == (0, 0)
+  expect mistake_in(ball + "needleful 0cm") == "line 3: needleful can't be zero"
+
+  keyword = each("bite", "tail", "needleful")
+  expect mistake_in(ball + "{keyword} -1mm")
+    == "line 3: {keyword} must be a length such as 0.7mm or 28cm, no finer than 0.001mm"
 }
 
 test "a figure has to fit the guide lines" {
