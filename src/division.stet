@@ -47,6 +47,13 @@ pub fn Guides.neighbors(self, center: Vector, kind: Kind) -> List<Vector> {
   candidates.filter(point => sphere.distance(center, point) < closest + sphere.tolerance)
 }
 
+// Returns the distance from a point of one kind to the nearest other point of the same or another.
+pub fn Guides.spacing(self, from: Kind, to: Kind) -> F64 {
+  start = @centers(from)[0]
+  others = @centers(to).filter(point => not sphere.share_an_axis(point, start))
+  others.map(point => sphere.distance(start, point)).min() else panic("each kind has several axes")
+}
+
 // Three mirrors bound one triangle of the division, with its sharpest corner at the north pole. As
 // in a kaleidoscope, their reflections in each other are all the rest.
 fn guide_circles(division: Division) -> List<Vector> {

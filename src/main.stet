@@ -1,4 +1,4 @@
-// temari PATTERN FOLDER
+// temari PATTERN FOLDER [--worksheet]
 import cli
 import error
 import io
@@ -8,11 +8,14 @@ import ./pattern_file
 import ./report
 import ./sheets
 import ./temari { NoRoom, Temari, TooManyPolygons }
+import ./worksheet { Worksheet }
+import ./worksheet_text
 
 // Stitches a temari ball from a pattern, draws it, and reports its rounds and thread.
 data Options {
   pattern: cli.File,  // the ball, its division and its bands
   folder: cli.File,   // where to save the pictures
+  worksheet: Bool,    // also print what to mark, cut, stitch and buy
 }
 
 Options is cli.Cli { pattern as "PATTERN", folder as "FOLDER" }
@@ -62,10 +65,12 @@ fn main() -> u8 {
     })
   }
 
+  appendix = if options.worksheet { "\n" + worksheet_text.text(Worksheet(ball)) } else { "" }
+
   save_pictures(ball, options.folder.path(), options.pattern.path()) catch e {
     return complain(:lost_output, "{e}")
   }
 
-  io.write_stdout(report.text(ball)) catch e { return complain(:lost_output, "{e}") }
+  io.write_stdout(report.text(ball) + appendix) catch e { return complain(:lost_output, "{e}") }
   0
 }

@@ -281,6 +281,16 @@ test "a picture never replaces the pattern" with scenarios {
   })
 }
 
+test "the worksheet follows the report, and changes no picture" with scenarios {
+  with_pattern(two_bands, () => {
+    expect run_command("pattern plain").exit_code == 0
+    write_file("pattern", "bite 1mm\ntail 1cm\nneedleful 50cm\n" + two_bands)
+    run = run_command(each("pattern out --worksheet", "--worksheet pattern out"))
+    expect run.stdout.starts_with(two_bands_report + "\nFrom   To     Distance\n")
+    expect saved_files("out") == saved_files("plain")
+  })
+}
+
 // Runs the command on a plan, and passes on its report.
 fn after_stitching(plan: Plan, scene: fn(Str)) {
   with_pattern(plan.file(), () => {

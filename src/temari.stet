@@ -149,9 +149,9 @@ pub fn radius(pattern: Pattern) -> F64 { F64(pattern.circumference) / tau }
 
 // Rounds down, so that a band can't pass its limit. Rounding error is dropped first, or a round
 // that fits exactly could be lost.
-fn whole_microns(pattern: Pattern, angle: F64) -> Microns {
+pub fn whole_microns(pattern: Pattern, angle: F64) -> Microns {
   (angle * radius(pattern)).round_to(6).floor().to_int(0, Int.max_value())
-    else panic("a limit is at most a quarter of the circumference away")
+    else panic("no distance that's measured is over a quarter of the circumference")
 }
 
 // Returns the apothem of a line along the thread: `across` is 0 at its inner edge, and 1 at its
