@@ -65,7 +65,11 @@ fn main() -> u8 {
     })
   }
 
-  appendix = if options.worksheet { "\n" + worksheet_text.text(Worksheet(ball)) } else { "" }
+  appendix = if options.worksheet {
+    "\n" + worksheet_text.text(ball.pattern, Worksheet(ball))
+  } else {
+    ""
+  }
 
   save_pictures(ball, options.folder.path(), options.pattern.path()) catch e {
     return complain(:lost_output, "{e}")

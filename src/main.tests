@@ -5,7 +5,7 @@ import ./division { Division }
 import ./maker
 import ./plans { Plan }
 import ./report_model
-import ./samples { starflower }
+import ./samples { cells, starflower }
 import ./stack_model { BandChoice }
 import ./view_model { Side, Sight }
 import ./viewer { Picture }
@@ -389,13 +389,6 @@ test "the saved layers show any ball as it's worked" (division: Division, choice
     with scenarios {
   set_time_limit(120s)
   expect_true_layers(stack_model.plan_of(division, choices), 8)
-}
-
-// Returns the cells of each row of one of the report's tables.
-fn cells(table_text: Str) -> List<List<Text>> {
-  table_text.lines().map(row => {
-    row.split_text("  ").filter(cell => not cell.is_empty()).map(cell => Text(cell.trim()))
-  })
 }
 
 // The report and the legend of every view have to agree with the model.

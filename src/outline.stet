@@ -73,6 +73,13 @@ fn Outline.corner(self, index: Size, apothem: F64) -> Vector {
   sphere.unit(@center * apothem.cos() + @corners[index] * apothem.sin())
 }
 
+// Returns the distance from the center to the corner on the guide line that leads to `neighbor`.
+pub fn Outline.corner_distance(self, neighbor: Vector, apothem: F64) -> F64 {
+  index = @corners.find_max_by(corner => sphere.unit(corner).dot(neighbor))
+    else panic("a polygon has corners")
+  sphere.distance(@center, @corner(index, apothem))
+}
+
 // Returns the pole of a side's great circle, on the same side of it as the center.
 pub fn Outline.pole(self, side: Size, apothem: F64) -> Vector {
   @center * apothem.sin() - @normals[side] * apothem.cos()

@@ -1,4 +1,4 @@
-// Patterns that several modules' tests share.
+// Patterns and helpers that several modules' tests share.
 import ./division { Division }
 import ./pattern_file
 import ./temari { Temari }
@@ -6,6 +6,13 @@ import ./temari { Temari }
 // Stitches a pattern whose lines are separated by semicolons.
 pub fn stitched(lines: Str) -> Temari {
   temari.stitch(pattern_file.parse(lines.replace(";", "\n")))
+}
+
+// Returns the cells of each row of a printed table.
+pub fn cells(table_text: Str) -> List<List<Text>> {
+  table_text.lines().map(row => {
+    row.split_text("  ").filter(cell => not cell.is_empty()).map(cell => Text(cell.trim()))
+  })
 }
 
 // On this ball, a millimeter is a degree.

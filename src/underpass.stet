@@ -44,6 +44,30 @@ fn are_woven(requests: [Underpass], a: Size, b: Size) -> Bool {
     or requests.has(Underpass { band: b, other: a, style: :weave })
 }
 
+// How a band's thread is to pass the band `other`.
+pub data Pass { other: Size, style: Style }
+
+// Lists what was asked of a band's thread, in the order of the other bands.
+pub fn passes_of(requests: [Underpass], band: Size) -> List<Pass> {
+  // A maker who follows these goes under just where the ball that's drawn does.
+  claim every other: Size, is_entering: Bool {
+    passes_under(requests, band, other, is_entering)
+      == (result.has(Pass { other, style: :under })
+        or (is_entering and result.has(Pass { other, style: :weave })))
+  }
+
+  var passes = List<Pass>()
+  for request in requests {
+    if request.band == band {
+      passes.push(Pass { other: request.other, style: request.style })
+    } else if request.other == band and request.style == :weave {
+      passes.push(Pass { other: request.band, style: :weave })
+    }
+  }
+
+  passes.sorted_by(pass => pass.other)
+}
+
 // What `passes_under` says of one pair of bands, kept for code that asks it millions of times.
 pub type Meeting { is_under_going_in: Bool, is_under_going_out: Bool }
 

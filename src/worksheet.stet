@@ -3,9 +3,14 @@ import ./cutting { Centimeters, picometers_per_micron }
 import ./division { Kind }
 import ./length { Microns }
 import ./pattern { Dye }
-import ./temari { Temari }
+import ./temari { Ring, Temari }
+import ./underpass { Pass }
 
-pub type Worksheet { pub readonly markings: List<Marking>, pub readonly guide_circles: Cut }
+pub type Worksheet {
+  pub readonly markings: List<Marking>,
+  pub readonly guide_circles: Cut,
+  pub readonly steps: List<Step>,
+}
 
 // How far a guide point of one kind is from the nearest of another, or the next of the same.
 pub data Marking { from: Kind, to: Kind, distance: Microns }
@@ -13,8 +18,14 @@ pub data Marking { from: Kind, to: Kind, distance: Microns }
 // Pieces of thread that are all of one color and length.
 pub data Cut { dye: Dye, pieces: Size, length: Centimeters }
 
+// One round of one band, at all of its centers. Bands and rounds are counted from 0.
+pub data Step { band: Size, round: Size, dye: Dye, corners: List<Corner>, passes: List<Pass> }
+
+// How far from the center a corner is, along each guide line that leads to this kind of point.
+pub data Corner { toward: Kind, distance: Microns }
+
 pub fn Worksheet.new(ball: Temari) -> Worksheet {
-  Worksheet { markings: markings(ball), guide_circles: guide_cut(ball) }
+  Worksheet { markings: markings(ball), guide_circles: guide_cut(ball), steps: steps(ball) }
 }
 
 fn markings(ball: Temari) -> List<Marking> {
@@ -35,4 +46,30 @@ fn guide_cut(ball: Temari) -> Cut {
     pieces: ball.guides.circles.size,
     length: cutting.piece_length(around, ball.pattern.tail),
   }
+}
+
+// The centers are equivalent, so a round's ring at the first stands for those at the others.
+fn steps(ball: Temari) -> List<Step> {
+  rounds = ball.rings.filter(ring => ring.turn.center == 0)
+  spellings = ball.skeins().map(skein => skein.dye)
+  List.filled_by(rounds.size, index => {
+    ring = rounds[index]
+    Step {
+      band: ring.turn.band,
+      round: ring.turn.round,
+      dye: spellings.first_where(dye => dye.color == ring.dye.color)
+        else panic("the report has every color"),
+      corners: corners(ball, ring),
+      passes: underpass.passes_of(ball.pattern.underpasses, ring.turn.band)
+        .filter(pass => rounds[..index + 1].any(stitched => stitched.turn.band == pass.other)),
+    }
+  })
+}
+
+fn corners(ball: Temari, ring: Ring) -> List<Corner> {
+  ball.pattern.bands[ring.turn.band].figure.toward.map(toward => {
+    neighbor = ball.guides.neighbors(ring.outline.center, toward)[0]
+    angle = ring.outline.corner_distance(neighbor, ring.apothem(0.5))
+    Corner { toward, distance: temari.whole_microns(ball.pattern, angle) }
+  })
 }

@@ -1,9 +1,15 @@
 // The printed worksheet.
 import unicode
 import ./length
-import ./worksheet { Cut, Worksheet }
+import ./division { Kind }
+import ./pattern { Pattern }
+import ./worksheet { Cut, Step, Worksheet }
 
-pub fn text(sheet: Worksheet) -> Text { [marking_table(sheet), guide_lines(sheet)].join("\n") }
+const empty_cell = "-"
+
+pub fn text(pattern: Pattern, sheet: Worksheet) -> Text {
+  [marking_table(sheet), guide_lines(sheet), steps_table(pattern, sheet)].join("\n")
+}
 
 fn marking_table(sheet: Worksheet) -> Text {
   var rows: List<List<Text>> = [["From", "To", "Distance"]]
@@ -17,6 +23,36 @@ fn marking_table(sheet: Worksheet) -> Text {
 fn guide_lines(sheet: Worksheet) -> Text {
   "Guide circles: {describe_cut(sheet.guide_circles)} of {sheet.guide_circles.dye.name}\n"
     + "Stitch counterclockwise. Take the centers from north to south, and then eastward.\n"
+}
+
+fn steps_table(pattern: Pattern, sheet: Worksheet) -> Text {
+  kinds = pattern.division.kinds()
+  to = kinds.map(kind => "To {kind.label}")
+  var rows: List<List<Text>> = [["Step", "Band", "Round", "Color", to[0], to[1], to[2], "Passes"]]
+  for index, step in sheet.steps {
+    rows.push([
+      "{index + 1}",
+      pattern.bands[step.band].name,
+      "{step.round + 1}",
+      step.dye.name,
+      corner_cell(step, kinds[0]),
+      corner_cell(step, kinds[1]),
+      corner_cell(step, kinds[2]),
+      passes_cell(pattern, step),
+    ])
+  }
+
+  unicode.format_table(rows, [:right, :left, :right, :left, :right, :right, :right, :left])
+}
+
+fn corner_cell(step: Step, kind: Kind) -> Text {
+  corner = step.corners.first_where(corner => corner.toward == kind) else return empty_cell
+  length.to_nearest_tenth(corner.distance)
+}
+
+fn passes_cell(pattern: Pattern, step: Step) -> Text {
+  if step.passes.is_empty() { return empty_cell }
+  step.passes.map(pass => "{pass.style.name} {pattern.bands[pass.other].name}").join(", ")
 }
 
 fn describe_cut(cut: Cut) -> Text { "{cut.pieces} x {cut.length} cm" }

@@ -1,6 +1,20 @@
-import ./samples { stitched }
+import ./samples { c8, cells, stitched }
 
-fn worksheet_for(lines: Str) -> Text { text(Worksheet(stitched(lines))) }
+fn worksheet_for(lines: Str) -> Text {
+  ball = stitched(lines)
+  text(ball.pattern, Worksheet(ball))
+}
+
+// Returns the cells under one heading of the table of steps.
+fn column(lines: Str, heading: Str) -> List<Text> {
+  rows = cells(worksheet_for(lines).split_text("\n\n").list()[2])
+  index = rows[0].find(heading) else panic("the table has this heading")
+  rows[1..].map(row => row[index])
+}
+
+fn hexagons(name: Str) -> Text {
+  "band {name}; shape hexagon; around 6-way; rounds 2; colors red;"
+}
 
 test "a C10 ball is marked from its 10-way points" {
   expect worksheet_for("circumference 32cm; division C10; guides gold; tail 4cm").starts_with("""
@@ -30,4 +44,45 @@ test "a guide circle is one piece with two tails, whatever the needleful" {
   )
 
   expect worksheet_for("{lines}; division C8").contains("Guide circles: {cut} of goldenrod\n")
+}
+
+test "bands that are together take turns, for the rounds that they really get" {
+  squares = "band b; shape square; around 8-way; toward 6-way; colors red; start 42mm; rounds 9;"
+  lines = "{c8} {hexagons("a")} {squares} together; {hexagons("c")}"
+  expect column(lines, "Step").join(" ") == "1 2 3 4 5 6 7"
+  expect column(lines, "Band").join(" ") == "a b a b b c c"
+  expect column(lines, "Round").join(" ") == "1 1 2 2 3 1 2"
+}
+
+test "a color is spelled as it's first used on the ball" {
+  a = hexagons("a").replace("red", "#f00 #FFF")
+  b = hexagons("b").replace("red", "white #ff0000")
+  expect column("{c8} guides red; {a} {b} together", "Color") == ["red", "white", "white", "red"]
+}
+
+test "a diamond's corners are at two distances, each under the point that it aims at" {
+  // The middle of this thread runs through all four of the center's neighbors.
+  lines =
+    "{c8} band a; shape diamond; around 4-way; colors red; start 29.5mm; rounds 1;" + "limit 4-way"
+  expect ["To 8-way", "To 6-way", "To 4-way"].flat_map(heading => column(lines, heading))
+    == ["45.0 mm", "35.3 mm", "-"]
+}
+
+test "a corner that's past a guide point is still under the first that its line leads to" {
+  lines = "{c8} band a; shape square; around 8-way; toward 4-way; colors red; start 44.5mm;"
+    + "rounds 1; limit 8-way"
+  expect ["To 8-way", "To 6-way", "To 4-way"].flat_map(heading => column(lines, heading))
+    == ["-", "-", "54.7 mm"]
+}
+
+test "a weave counts for both bands once they have thread, and an underpass for one" {
+  (request, passes) = each(
+    ("together; weave a", "- | weave a | weave b | weave a"),
+    ("together; under a", "- | under a | - | under a"),
+    ("weave a", "- | - | weave a | weave a"),
+    ("under b; weave a", "- | - | weave a, under b | weave a, under b"),
+    ("weave b", "- | - | weave b | weave b"),
+  )
+
+  expect column("{c8} {hexagons("a")} {hexagons("b")} {request}", "Passes").join(" | ") == passes
 }
