@@ -3,7 +3,9 @@ import cli
 import error
 import io
 import system
+import ./cutting { TooLong }
 import ./length
+import ./pattern { Pattern }
 import ./pattern_file
 import ./report
 import ./sheets
@@ -40,6 +42,12 @@ fn describe_too_many(problem: TooManyPolygons) -> Text {
     + " check 'thread' and 'circumference'"
 }
 
+fn describe_too_long(pattern: Pattern, problem: TooLong) -> Text {
+  round = problem.round
+  "round {round.number + 1} of band {pattern.bands[round.band].name} needs a piece of"
+    + " {problem.length} cm by itself: give the ball a longer 'needleful'"
+}
+
 // Replaces earlier pictures, but not a pattern that has a picture's name.
 fn save_pictures(ball: Temari, folder: Path, pattern_path: Path) {
   io.make_folders(folder)
@@ -66,7 +74,11 @@ fn main() -> u8 {
   }
 
   appendix = if options.worksheet {
-    "\n" + worksheet_text.text(ball.pattern, Worksheet(ball))
+    sheet = Worksheet(ball) catch e {
+      return complain(:bad_pattern, describe_too_long(ball.pattern, e))
+    }
+
+    "\n" + worksheet_text.text(ball.pattern, sheet)
   } else {
     ""
   }

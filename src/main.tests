@@ -291,6 +291,60 @@ test "the worksheet follows the report, and changes no picture" with scenarios {
   })
 }
 
+const faces = """
+  circumference 25cm
+  division C8
+  thread 1mm
+  band faces
+  shape square
+  around 8-way
+  toward 6-way
+  start 20mm
+  rounds 8
+  colors crimson*7 white
+
+  """
+
+fn too_long(band: Str, round: Int, centimeters: Int) -> CommandResult {
+  refusal(
+    1,
+    "round {round} of band {band} needs a piece of {centimeters} cm by itself:"
+      + " give the ball a longer 'needleful'",
+  )
+}
+
+test "a round that's longer than the needleful is only a mistake on a worksheet" with scenarios {
+  with_pattern(faces, () => {
+    plain = run_command("pattern kept")
+    before = saved_files("kept")
+    write_file("pattern", "needleful 28cm\nwrap red\n" + faces)
+    expect run_command("pattern out --worksheet") == too_long("faces", 7, 29)
+    expect run_command("pattern kept --worksheet") == too_long("faces", 7, 29)
+    expect saved_files("out").all(file => file is none) and saved_files("kept") == before
+    expect run_command("pattern out") == CommandResult { stdout: plain.stdout }
+  })
+}
+
+test "the round that's named is the first in stitching order" with scenarios {
+  (line, expected) = each(("", too_long("faces", 7, 29)), ("together", too_long("wide", 2, 29)))
+  wide = "band wide\nshape square\naround 8-way\ntoward 6-way\nstart 25mm\ncolors red\n{line}"
+  with_pattern("needleful 28cm\n{faces}{wide}", () => {
+    expect run_command("pattern out --worksheet") == expected
+  })
+}
+
+test "too many polygons are told before a short needleful" with scenarios {
+  with_pattern("needleful 1cm\n" + fine_triangles.replace("7.41mm", "7.39mm"), () => {
+    expect run_command("pattern out --worksheet") == too_many(10_020)
+  })
+}
+
+test "the longest bites and tails are refused with their true length" with scenarios {
+  with_pattern("bite 900000000000000cm\ntail 900000000000000cm\n{faces}", () => {
+    expect run_command("pattern out --worksheet") == too_long("faces", 1, 5_400_000_000_000_015)
+  })
+}
+
 // Runs the command on a plan, and passes on its report.
 fn after_stitching(plan: Plan, scene: fn(Str)) {
   with_pattern(plan.file(), () => {

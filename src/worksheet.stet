@@ -1,5 +1,5 @@
 // What a maker needs in order to stitch a ball: what to mark, cut, stitch and buy.
-import ./cutting { Centimeters, picometers_per_micron }
+import ./cutting { Centimeters, Round, picometers_per_micron }
 import ./division { Kind }
 import ./length { Microns }
 import ./pattern { Dye }
@@ -19,7 +19,14 @@ pub data Marking { from: Kind, to: Kind, distance: Microns }
 pub data Cut { dye: Dye, pieces: Size, length: Centimeters }
 
 // One round of one band, at all of its centers. Bands and rounds are counted from 0.
-pub data Step { band: Size, round: Size, dye: Dye, corners: List<Corner>, passes: List<Pass> }
+pub data Step {
+  band: Size,
+  round: Size,
+  dye: Dye,
+  cut: Cut?,  // If this is none, the band's last pieces go on.
+  corners: List<Corner>,
+  passes: List<Pass>,
+}
 
 // How far from the center a corner is, along each guide line that leads to this kind of point.
 pub data Corner { toward: Kind, distance: Microns }
@@ -51,19 +58,37 @@ fn guide_cut(ball: Temari) -> Cut {
 // The centers are equivalent, so a round's ring at the first stands for those at the others.
 fn steps(ball: Temari) -> List<Step> {
   rounds = ball.rings.filter(ring => ring.turn.center == 0)
+  to_stitch = rounds.map(ring => round_to_stitch(ball, ring))
+  pieces = cutting.pieces(to_stitch, ball.pattern.tail, ball.pattern.needleful)
   spellings = ball.skeins().map(skein => skein.dye)
   List.filled_by(rounds.size, index => {
     ring = rounds[index]
+    centers = ball.layouts[ring.turn.band].outlines.size
+    dye = spellings.first_where(spelling => spelling.color == ring.dye.color)
+      else panic("the report has every color")
     Step {
       band: ring.turn.band,
       round: ring.turn.round,
-      dye: spellings.first_where(dye => dye.color == ring.dye.color)
-        else panic("the report has every color"),
+      dye,
+      cut: pieces
+        .first_where(piece => piece.first == index)
+        .map(piece => Cut { dye, pieces: centers, length: piece.length }),
       corners: corners(ball, ring),
       passes: underpass.passes_of(ball.pattern.underpasses, ring.turn.band)
         .filter(pass => rounds[..index + 1].any(stitched => stitched.turn.band == pass.other)),
     }
   })
+}
+
+fn round_to_stitch(ball: Temari, ring: Ring) -> Round {
+  on_the_ball = i128((ball.ring_length(ring) * F64(picometers_per_micron)).round())
+  bites = i128(ball.pattern.bite) * ring.outline.side_count() * picometers_per_micron
+  Round {
+    band: ring.turn.band,
+    number: ring.turn.round,
+    color: ring.dye.color,
+    stitching: on_the_ball + bites,
+  }
 }
 
 fn corners(ball: Temari, ring: Ring) -> List<Corner> {

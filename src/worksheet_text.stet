@@ -28,13 +28,16 @@ fn guide_lines(sheet: Worksheet) -> Text {
 fn steps_table(pattern: Pattern, sheet: Worksheet) -> Text {
   kinds = pattern.division.kinds()
   to = kinds.map(kind => "To {kind.label}")
-  var rows: List<List<Text>> = [["Step", "Band", "Round", "Color", to[0], to[1], to[2], "Passes"]]
+  var rows: List<List<Text>> = [
+    ["Step", "Band", "Round", "Color", "Cut", to[0], to[1], to[2], "Passes"],
+  ]
   for index, step in sheet.steps {
     rows.push([
       "{index + 1}",
       pattern.bands[step.band].name,
       "{step.round + 1}",
       step.dye.name,
+      if step.cut is some(cut) { describe_cut(cut) } else { empty_cell },
       corner_cell(step, kinds[0]),
       corner_cell(step, kinds[1]),
       corner_cell(step, kinds[2]),
@@ -42,7 +45,7 @@ fn steps_table(pattern: Pattern, sheet: Worksheet) -> Text {
     ])
   }
 
-  unicode.format_table(rows, [:right, :left, :right, :left, :right, :right, :right, :left])
+  unicode.format_table(rows, [:right, :left, :right, :left, :right, :right, :right, :right, :left])
 }
 
 fn corner_cell(step: Step, kind: Kind) -> Text {

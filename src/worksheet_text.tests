@@ -86,3 +86,19 @@ test "a weave counts for both bands once they have thread, and an underpass for 
 
   expect column("{c8} {hexagons("a")} {hexagons("b")} {request}", "Passes").join(" | ") == passes
 }
+
+const rings = "{c8} bite 0mm; tail 0mm; band rings; shape hexagon; around 6-way; start 10mm;"
+  + "rounds 5; colors teal"
+
+test "the needleful holds a piece's length after it's rounded up" {
+  expect column("needleful 16cm; {rings}", "Cut")
+    == ["8 x 16 cm", "-", "8 x 9 cm", "8 x 10 cm", "8 x 10 cm"]
+  expect column("needleful 15.9cm; {rings}", "Cut")
+    == ["8 x 8 cm", "8 x 8 cm", "8 x 9 cm", "8 x 10 cm", "8 x 10 cm"]
+}
+
+test "a piece goes on through another spelling of its color, and takes a bite at each corner" {
+  // The two rounds have 13.9 mm of thread on the ball.
+  band = hexagons("a").replace("red", "red #F00")
+  expect column("{c8} bite 1cm; tail 1cm; {band}", "Cut") == ["8 x 16 cm", "-"]
+}
