@@ -305,6 +305,52 @@ const faces = """
 
   """
 
+test "a worksheet says what to mark, cut, stitch and buy" with scenarios {
+  with_pattern(faces, () => {
+    stdout = """
+      C8 ball, 250 mm around, in 1 mm thread
+
+      Band   Shape     Centers  Last round  Limit      Gap  Thread
+      faces  square  6 x 8-way           8  6-way  3.25 mm  7.87 m
+
+      No threads cross.
+
+      Color       Thread
+      goldenrod   2.25 m
+      crimson     6.78 m
+      white       1.09 m
+      Total      10.12 m
+
+      From   To     Distance
+      8-way  8-way   62.5 mm
+      8-way  6-way   38.0 mm
+      8-way  4-way   31.3 mm
+      6-way  4-way   24.5 mm
+
+      Guide circles: 9 x 35 cm of goldenrod
+      Stitch counterclockwise. Take the centers from north to south, and then eastward.
+
+      Step  Band   Round  Color          Cut  To 8-way  To 6-way  To 4-way  Passes
+         1  faces      1  crimson  6 x 93 cm         -   26.9 mm         -  -
+         2  faces      2  crimson          -         -   28.0 mm         -  -
+         3  faces      3  crimson          -         -   29.1 mm         -  -
+         4  faces      4  crimson          -         -   30.2 mm         -  -
+         5  faces      5  crimson          -         -   31.3 mm         -  -
+         6  faces      6  crimson  6 x 47 cm         -   32.3 mm         -  -
+         7  faces      7  crimson          -         -   33.3 mm         -  -
+         8  faces      8  white    6 x 29 cm         -   34.4 mm         -  -
+
+      Color      Pieces   To buy
+      goldenrod       9   3.15 m
+      crimson        12   8.40 m
+      white           6   1.74 m
+      Total          27  13.29 m
+
+      """
+    expect run_command("pattern out --worksheet") == CommandResult { stdout }
+  })
+}
+
 fn too_long(band: Str, round: Int, centimeters: Int) -> CommandResult {
   refusal(
     1,

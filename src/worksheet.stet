@@ -1,4 +1,5 @@
 // What a maker needs in order to stitch a ball: what to mark, cut, stitch and buy.
+import colors { Color }
 import ./cutting { Centimeters, Round, picometers_per_micron }
 import ./division { Kind }
 import ./length { Microns }
@@ -10,7 +11,9 @@ pub type Worksheet {
   pub readonly markings: List<Marking>,
   pub readonly guide_circles: Cut,
   pub readonly steps: List<Step>,
+  pub readonly purchases: List<Purchase>,
 }
+  claim buys_just(@purchases, [@guide_circles] + @steps.filter_map(step => step.cut))
 
 // How far a guide point of one kind is from the nearest of another, or the next of the same.
 pub data Marking { from: Kind, to: Kind, distance: Microns }
@@ -31,8 +34,29 @@ pub data Step {
 // How far from the center a corner is, along each guide line that leads to this kind of point.
 pub data Corner { toward: Kind, distance: Microns }
 
+// All the pieces of one color, and their length together.
+pub data Purchase { dye: Dye, pieces: Int, length: Centimeters }
+
+// There's one purchase for each color that's cut, of just those pieces, and there's no other.
+spec fn buys_just(purchases: [Purchase], cuts: [Cut]) -> Bool {
+  purchases.sum(purchase => purchase.pieces) == cuts.sum(cut => cut.pieces)
+    and purchases.sum(purchase => purchase.length) == cuts.sum(cut => cut.pieces * cut.length)
+    and (every purchase in purchases {
+      color = purchase.dye.color
+      purchase.pieces == cuts.sum(cut => if cut.dye.color == color { cut.pieces } else { 0 })
+        and purchase.length
+          == cuts.sum(cut => if cut.dye.color == color { cut.pieces * cut.length } else { 0 })
+    })
+    and every color: Color {
+      purchases.count(purchase => purchase.dye.color == color)
+        == if cuts.any(cut => cut.dye.color == color) { 1 } else { 0 }
+    }
+}
+
 pub fn Worksheet.new(ball: Temari) -> Worksheet {
-  Worksheet { markings: markings(ball), guide_circles: guide_cut(ball), steps: steps(ball) }
+  (guide_circles, steps) = (guide_cut(ball), steps_for(ball))
+  purchases = purchases_for([guide_circles] + steps.filter_map(step => step.cut))
+  Worksheet { markings: markings(ball), guide_circles, steps, purchases }
 }
 
 fn markings(ball: Temari) -> List<Marking> {
@@ -56,7 +80,7 @@ fn guide_cut(ball: Temari) -> Cut {
 }
 
 // The centers are equivalent, so a round's ring at the first stands for those at the others.
-fn steps(ball: Temari) -> List<Step> {
+fn steps_for(ball: Temari) -> List<Step> {
   rounds = ball.rings.filter(ring => ring.turn.center == 0)
   to_stitch = rounds.map(ring => round_to_stitch(ball, ring))
   pieces = cutting.pieces(to_stitch, ball.pattern.tail, ball.pattern.needleful)
@@ -97,4 +121,22 @@ fn corners(ball: Temari, ring: Ring) -> List<Corner> {
     angle = ring.outline.corner_distance(neighbor, ring.apothem(0.5))
     Corner { toward, distance: temari.whole_microns(ball.pattern, angle) }
   })
+}
+
+// A color's first round always begins a piece, so these come out in the report's order.
+fn purchases_for(cuts: [Cut]) -> List<Purchase> {
+  claim buys_just(result, cuts)
+
+  var purchases = List<Purchase>()
+  for cut in cuts {
+    together = cut.length * cut.pieces
+    if edit purchases.first_where(each => each.dye.color == cut.dye.color) is some(purchase) {
+      purchase.pieces += cut.pieces
+      purchase.length += together
+    } else {
+      purchases.push(Purchase { dye: cut.dye, pieces: cut.pieces, length: together })
+    }
+  }
+
+  purchases
 }

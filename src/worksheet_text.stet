@@ -1,5 +1,6 @@
 // The printed worksheet.
 import unicode
+import ./cutting { Centimeters }
 import ./length
 import ./division { Kind }
 import ./pattern { Pattern }
@@ -8,7 +9,9 @@ import ./worksheet { Cut, Step, Worksheet }
 const empty_cell = "-"
 
 pub fn text(pattern: Pattern, sheet: Worksheet) -> Text {
-  [marking_table(sheet), guide_lines(sheet), steps_table(pattern, sheet)].join("\n")
+  [marking_table(sheet), guide_lines(sheet), steps_table(pattern, sheet), buying_table(sheet)].join(
+    "\n"
+  )
 }
 
 fn marking_table(sheet: Worksheet) -> Text {
@@ -57,5 +60,23 @@ fn passes_cell(pattern: Pattern, step: Step) -> Text {
   if step.passes.is_empty() { return empty_cell }
   step.passes.map(pass => "{pass.style.name} {pattern.bands[pass.other].name}").join(", ")
 }
+
+fn buying_table(sheet: Worksheet) -> Text {
+  purchases = sheet.purchases
+  var rows: List<List<Text>> = [["Color", "Pieces", "To buy"]]
+  for purchase in purchases {
+    rows.push([purchase.dye.name, "{purchase.pieces}", in_meters(purchase.length)])
+  }
+
+  rows.push([
+    "Total",
+    "{purchases.sum(purchase => purchase.pieces)}",
+    in_meters(purchases.sum(purchase => purchase.length)),
+  ])
+  unicode.format_table(rows, [:left, :right, :right])
+}
+
+// Unlike the report's lengths, these are exact.
+fn in_meters(total: Centimeters) -> Text { "{total / 100}.{Int(total % 100).zero_pad(2)} m" }
 
 fn describe_cut(cut: Cut) -> Text { "{cut.pieces} x {cut.length} cm" }

@@ -1,4 +1,4 @@
-import ./samples { c8, cells, stitched }
+import ./samples { c8, cells, starflower, stitched }
 
 fn worksheet_for(lines: Str) -> Text {
   ball = stitched(lines)
@@ -101,4 +101,130 @@ test "a piece goes on through another spelling of its color, and takes a bite at
   // The two rounds have 13.9 mm of thread on the ball.
   band = hexagons("a").replace("red", "red #F00")
   expect column("{c8} bite 1cm; tail 1cm; {band}", "Cut") == ["8 x 16 cm", "-"]
+}
+
+test "with no tails or bites, only the rounding up is bought besides" {
+  (needleful, rows) = each(
+    ("16cm", "teal           32  3.60 m\nTotal          41  6.84 m\n"),
+    ("15.9cm", "teal           40  3.60 m\nTotal          49  6.84 m\n"),
+  )
+
+  expect worksheet_for("needleful {needleful}; {rings}").ends_with(rows)
+}
+
+test "a bare ball has no steps, and its guide circles are bought exactly, however long" {
+  expect worksheet_for("{c8} tail 900000000000000cm").ends_with("""
+    Step  Band  Round  Color  Cut  To 8-way  To 6-way  To 4-way  Passes
+
+    Color      Pieces                To buy
+    goldenrod       9  162000000000003.24 m
+    Total           9  162000000000003.24 m
+
+    """)
+}
+
+test "the starflower takes 89.44 m with its tails and corner stitches" {
+  expect worksheet_for(starflower) == """
+    From    To      Distance
+    10-way  10-way   52.9 mm
+    10-way  6-way    31.1 mm
+    10-way  4-way    26.4 mm
+    6-way   4-way    17.4 mm
+
+    Guide circles: 15 x 40 cm of goldenrod
+    Stitch counterclockwise. Take the centers from north to south, and then eastward.
+
+    Step  Band    Round  Color           Cut  To 10-way  To 6-way  To 4-way  Passes
+       1  leaves      1  #2d6a4f  20 x 37 cm    14.4 mm         -         -  -
+       2  leaves      2  #2d6a4f           -    15.7 mm         -         -  -
+       3  leaves      3  #2d6a4f           -    16.9 mm         -         -  -
+       4  leaves      4  #52b788  20 x 42 cm    18.2 mm         -         -  -
+       5  leaves      5  #52b788           -    19.5 mm         -         -  -
+       6  leaves      6  #52b788           -    20.7 mm         -         -  -
+       7  leaves      7  #b7e4c7  20 x 35 cm    21.9 mm         -         -  -
+       8  leaves      8  #b7e4c7           -    23.1 mm         -         -  -
+       9  leaves      9  ivory    20 x 24 cm    24.2 mm         -         -  -
+      10  leaves     10  #2d6a4f  20 x 53 cm    25.4 mm         -         -  -
+      11  leaves     11  #2d6a4f           -    26.5 mm         -         -  -
+      12  leaves     12  #2d6a4f           -    27.6 mm         -         -  -
+      13  leaves     13  #52b788  20 x 42 cm    28.7 mm         -         -  -
+      14  leaves     14  #52b788           -    29.7 mm         -         -  -
+      15  petals      1  ivory    12 x 32 cm          -         -   16.3 mm  -
+      16  petals      2  ivory             -          -         -   17.1 mm  -
+      17  petals      3  #f9c5d1  12 x 46 cm          -         -   17.9 mm  -
+      18  petals      4  #f9c5d1           -          -         -   18.8 mm  -
+      19  petals      5  #f9c5d1           -          -         -   19.6 mm  -
+      20  petals      6  #ec7696  12 x 50 cm          -         -   20.4 mm  -
+      21  petals      7  #ec7696           -          -         -   21.2 mm  -
+      22  petals      8  #ec7696           -          -         -   22.0 mm  -
+      23  petals      9  #b5174b  12 x 69 cm          -         -   22.8 mm  -
+      24  petals     10  #b5174b           -          -         -   23.6 mm  -
+      25  petals     11  #b5174b           -          -         -   24.4 mm  -
+      26  petals     12  #b5174b           -          -         -   25.2 mm  -
+      27  petals     13  ivory    12 x 26 cm          -         -   26.0 mm  -
+      28  hearts      1  #e9a820  12 x 26 cm          -   11.5 mm         -  -
+      29  hearts      2  #e9a820           -          -   12.3 mm         -  -
+      30  hearts      3  #f7d774  12 x 28 cm          -   13.2 mm         -  -
+      31  hearts      4  #f7d774           -          -   14.0 mm         -  -
+      32  hearts      5  ivory    12 x 30 cm          -   14.9 mm         -  -
+      33  hearts      6  ivory             -          -   15.7 mm         -  -
+
+    Color      Pieces   To buy
+    goldenrod      15   6.00 m
+    #2d6a4f        40  18.00 m
+    #52b788        40  16.80 m
+    #b7e4c7        20   7.00 m
+    ivory          56  15.36 m
+    #f9c5d1        12   5.52 m
+    #ec7696        12   6.00 m
+    #b5174b        12   8.28 m
+    #e9a820        12   3.12 m
+    #f7d774        12   3.36 m
+    Total         231  89.44 m
+
+    """
+}
+
+const stars_and_nets = """
+  circumference 32cm; division C10; thread 0.8mm; guides gold; bite 1.5mm; tail 4cm; needleful 60cm
+  band stars; shape pentagon; around 10-way; toward 4-way; start 18mm; rounds 10
+    colors white*2 #FFFFFF*3 navy
+  band nets; shape triangle; around 6-way; toward 10-way; start 12mm; rounds 3; colors #ffd700
+    together; weave stars
+  band seeds; shape diamond; around 4-way; start 2mm; rounds 2; colors #ffffff
+    weave seeds; under nets stars
+  """
+
+test "woven bands that take turns share their colors with each other and with the guides" {
+  expect worksheet_for(stars_and_nets) == """
+    From    To      Distance
+    10-way  10-way   56.4 mm
+    10-way  6-way    33.2 mm
+    10-way  4-way    28.2 mm
+    6-way   4-way    18.6 mm
+
+    Guide circles: 15 x 40 cm of gold
+    Stitch counterclockwise. Take the centers from north to south, and then eastward.
+
+    Step  Band   Round  Color         Cut  To 10-way  To 6-way  To 4-way  Passes
+       1  stars      1  white  12 x 51 cm          -         -   22.3 mm  -
+       2  nets       1  gold   20 x 48 cm    23.5 mm         -         -  weave stars
+       3  stars      2  white           -          -         -   23.2 mm  weave nets
+       4  nets       2  gold            -    24.8 mm         -         -  weave stars
+       5  stars      3  white           -          -         -   24.1 mm  weave nets
+       6  nets       3  gold            -    26.2 mm         -         -  weave stars
+       7  stars      4  white  12 x 39 cm          -         -   25.0 mm  weave nets
+       8  stars      5  white           -          -         -   25.9 mm  weave nets
+       9  stars      6  navy   12 x 25 cm          -         -   26.8 mm  weave nets
+      10  stars      7  white  12 x 25 cm          -         -   27.7 mm  weave nets
+      11  seeds      1  white  30 x 15 cm     4.6 mm    2.8 mm         -  under stars, under nets, weave seeds
+      12  seeds      2  white           -     6.1 mm    3.8 mm         -  under stars, under nets, weave seeds
+
+    Color  Pieces   To buy
+    gold       35  15.60 m
+    white      66  18.30 m
+    navy       12   3.00 m
+    Total     113  36.90 m
+
+    """
 }
