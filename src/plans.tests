@@ -57,6 +57,6 @@ pub fn Plan.file(self) -> Text {
   lines.replace(";", "\n")
 }
 
-fn millimeters(microns: Int) -> Text { "{microns / 1000}.{(microns % 1000).zero_pad(3)}mm" }
+pub fn millimeters(microns: Int) -> Text { "{microns / 1000}.{(microns % 1000).zero_pad(3)}mm" }
 
 fn names(bands: [Int]) -> Text { bands.map(band => "b{band}").join(" ") }

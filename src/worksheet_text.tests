@@ -1,4 +1,10 @@
-import ./samples { c8, cells, starflower, stitched }
+import ./cutting { TooLong }
+import ./division { Division }
+import ./maker
+import ./plans { BandPlan, Plan }
+import ./samples { Limit, Motif, c8, cells, starflower, stitched }
+import ./stack_model
+import ./worksheet_model { Job, JobChoice }
 
 fn worksheet_for(lines: Str) -> Text {
   ball = stitched(lines)
@@ -227,4 +233,46 @@ test "woven bands that take turns share their colors with each other and with th
     Total     113  36.90 m
 
     """
+}
+
+fn expect_the_makers_worksheet(job: Job) {
+  laps = maker.stitch(job.plan)
+  too_long = laps.first_where(lap => not job.fits([lap]))
+  printed = worksheet_for(job.file()) catch TooLong(problem) {
+    expect (problem.round.band, problem.round.number, problem.length)
+      == too_long.map(lap => (lap.band, lap.round, i128(job.piece_for([lap]))))
+    return
+  }
+
+  expect too_long is none
+  [_, _, steps, purchases] = printed.split_text("\n\n").list() else panic("expected 4 parts")
+  (expected_steps, expected_purchases) = job.steps_and_purchases(laps)
+  expect cells(steps)[1..] == expected_steps
+  expect cells(purchases)[1..] == expected_purchases
+
+  // The report lists the same colors, in the same order.
+  expect expected_purchases[..expected_purchases.size - 1].map(row => row[0])
+    == stitched(job.file()).skeins().map(skein => skein.dye.name)
+}
+
+test "every figure has a maker's worksheet, out to every limit" {
+  band = BandPlan { motif: each(Motif.all), limit: each(Limit.all), start: 1300 }
+  plan = Plan { division: each(Division.all), bands: [band] }
+  colors: List<List<worksheet_model.Spelling>> = [[:red, :short_red, :long_red, :navy]]
+  expect_the_makers_worksheet(Job { plan, colors, bite: 1500, tail: 20_000, needleful: 500_000 })
+}
+
+test "a tangled ball has a maker's worksheet, or is refused, for any needleful" {
+  expect_the_makers_worksheet(Job {
+    plan: stack_model.tangled_plan(each(Division.all)),
+    colors: [[:short_red], [:red], [:like_guides, :navy], [:navy]],
+    bite: 2000,
+    tail: 30_000,
+    needleful: each(170_000, 200_000, 259_999, 400_000, 700_000, 9_000_000),
+  })
+}
+
+test "any ball has a maker's worksheet, or is refused" (choice: JobChoice) {
+  set_time_limit(120s)
+  expect_the_makers_worksheet(worksheet_model.job_of(choice))
 }
