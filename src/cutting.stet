@@ -52,6 +52,12 @@ pub fn pieces(rounds: [Round], tail: Microns, needleful: Microns) -> List<Piece>
 
   var begun = List<Piece>()
   for index, round in rounds {
+    invariant every piece in begun { piece.first < index }
+    invariant every at, each in rounds {
+      holders = begun.count(piece => piece.band == each.band and piece.first <= at < piece.end)
+      holders <= 1 and (at >= index or holders == 1)
+    }
+
     if not begun.any(piece => piece.band == round.band and index < piece.end) {
       begun.push(longest_piece(rounds, index, tail, needleful))
     }

@@ -3,6 +3,7 @@ import colors { Color }
 import ./cutting { Centimeters, Round, picometers_per_micron }
 import ./division { Kind }
 import ./length { Microns }
+import ./order { Turn }
 import ./pattern { Dye }
 import ./temari { Ring, Temari }
 import ./underpass { Pass }
@@ -37,24 +38,62 @@ pub data Corner { toward: Kind, distance: Microns }
 // All the pieces of one color, and their length together.
 pub data Purchase { dye: Dye, pieces: Int, length: Centimeters }
 
+// The steps are the rounds of the ball that's drawn, in its order and its colors.
+spec fn stitches(steps: [Step], rings: [Ring]) -> Bool {
+  rounds = rings.filter(ring => ring.turn.center == 0)
+  steps.size == rounds.size and every index, step in steps {
+    ring = rounds[index]
+    step.band == ring.turn.band
+      and step.round == ring.turn.round
+      and step.dye.color == ring.dye.color
+  }
+}
+
 // There's one purchase for each color that's cut, of just those pieces, and there's no other.
 spec fn buys_just(purchases: [Purchase], cuts: [Cut]) -> Bool {
   purchases.sum(purchase => purchase.pieces) == cuts.sum(cut => cut.pieces)
     and purchases.sum(purchase => purchase.length) == cuts.sum(cut => cut.pieces * cut.length)
-    and (every purchase in purchases {
-      color = purchase.dye.color
-      purchase.pieces == cuts.sum(cut => if cut.dye.color == color { cut.pieces } else { 0 })
-        and purchase.length
-          == cuts.sum(cut => if cut.dye.color == color { cut.pieces * cut.length } else { 0 })
-    })
     and every color: Color {
       purchases.count(purchase => purchase.dye.color == color)
-        == if cuts.any(cut => cut.dye.color == color) { 1 } else { 0 }
+          == (if cuts.any(cut => cut.dye.color == color) { 1 } else { 0 })
+        and purchases.sum(purchase => if purchase.dye.color == color { purchase.pieces } else { 0 })
+          == cuts.sum(cut => if cut.dye.color == color { cut.pieces } else { 0 })
+        and purchases.sum(purchase => if purchase.dye.color == color { purchase.length } else { 0 })
+          == cuts.sum(cut => if cut.dye.color == color { cut.pieces * cut.length } else { 0 })
     }
 }
 
+// A round has as many steps as it has rings at the first center.
+proof fn steps_count_rings(steps: [Step], rings: [Ring], band: Size, round: Size) {
+  require stitches(steps, rings)
+  claim steps.count(step => step.band == band and step.round == round)
+    == rings.count(ring => ring.turn == Turn { band, round, center: 0 })
+
+  if rings.last() is some(last) {
+    earlier = if last.turn.center == 0 { steps[..steps.size - 1] } else { steps }
+    steps_count_rings(earlier, rings[..rings.size - 1], band, round)
+  }
+}
+
 pub fn Worksheet.new(ball: Temari) -> Worksheet {
+  claim if succeeds { stitches(result.steps, ball.rings) }
+
+  // Whatever its center, no ring is left out or stitched twice.
+  claim if succeeds {
+    every ring in ball.rings {
+      result.steps.count(step => step.band == ring.turn.band and step.round == ring.turn.round) == 1
+    }
+  }
+
   (guide_circles, steps) = (guide_cut(ball), steps_for(ball))
+  prove every ring in ball.rings {
+    steps.count(step => step.band == ring.turn.band and step.round == ring.turn.round) == 1
+  } by {
+    first = Turn { ..ring.turn, center: 0 }
+    prove ball.rings.count(each => each.turn == first) == 1
+    steps_count_rings(steps, ball.rings, ring.turn.band, ring.turn.round)
+  }
+
   purchases = purchases_for([guide_circles] + steps.filter_map(step => step.cut))
   Worksheet { markings: markings(ball), guide_circles, steps, purchases }
 }
@@ -81,6 +120,8 @@ fn guide_cut(ball: Temari) -> Cut {
 
 // The centers are equivalent, so a round's ring at the first stands for those at the others.
 fn steps_for(ball: Temari) -> List<Step> {
+  claim if succeeds { stitches(result, ball.rings) }
+
   rounds = ball.rings.filter(ring => ring.turn.center == 0)
   to_stitch = rounds.map(ring => round_to_stitch(ball, ring))
   pieces = cutting.pieces(to_stitch, ball.pattern.tail, ball.pattern.needleful)
@@ -128,7 +169,9 @@ fn purchases_for(cuts: [Cut]) -> List<Purchase> {
   claim buys_just(result, cuts)
 
   var purchases = List<Purchase>()
-  for cut in cuts {
+  for index, cut in cuts {
+    invariant buys_just(purchases, cuts[..index])
+
     together = cut.length * cut.pieces
     if edit purchases.first_where(each => each.dye.color == cut.dye.color) is some(purchase) {
       purchase.pieces += cut.pieces
