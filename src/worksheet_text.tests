@@ -74,6 +74,15 @@ test "a diamond's corners are at two distances, each under the point that it aim
     == ["45.0 mm", "35.3 mm", "-"]
 }
 
+test "a corner that's exactly halfway is rounded up too" {
+  // The diamond's sides are a twelfth of the way around, so two corners are an eighth of the way.
+  odd = each(1..60) * 2 + 1
+  lines = "circumference {odd * 6}mm; division C8; thread 1mm; band a; shape diamond; around 4-way;"
+    + "colors red; start {odd / 2}mm; rounds 1; limit 4-way"
+  tenths = (odd * 15 + 1) / 2
+  expect column(lines, "To 8-way") == ["{tenths / 10}.{tenths % 10} mm"]
+}
+
 test "a corner that's past a guide point is still under the first that its line leads to" {
   lines = "{c8} band a; shape square; around 8-way; toward 4-way; colors red; start 44.5mm;"
     + "rounds 1; limit 8-way"
