@@ -10,7 +10,8 @@ per round, works out what lies over what, and draws the result.
 That prints each band's last round, how often the bands cross over and under each other, and how
 much thread of each color they take. It saves five pictures in the folder: `north.svg`,
 `equator.svg`, `south.svg` and `tilted.svg`, each with the thread lengths, and `layers.svg`, which
-shows the colors building up. There are more patterns in examples/.
+shows the colors building up. There are more patterns in examples/. Add `--worksheet` to also print
+what to mark, cut, stitch and buy.
 
 It exits with 1 for a mistake in the pattern, 2 for a wrong command line or a pattern that can't be
 read, and 3 if the output can't be written. The pictures are replaced one after another, so a save
@@ -69,8 +70,8 @@ A guide point is named for how many guide lines leave it.
 | `4-way` | 12 | 30 | `square`, `diamond` |
 
 In the report, a last round of `3 of 10` means that the limit stopped the band early, and the gap is
-how much more it could widen. Thread lengths are of what lies on the ball, so add your own allowance
-for tails and for the small stitch at each corner.
+how much more it could widen. Its thread lengths are of what lies on the ball. The worksheet adds
+the tails and the small stitch at each corner.
 
 A new thread goes just beneath the lowest thread that it must pass under at that spot, by `under` or
 by `weave`. So it's also beneath all that lies on that thread. A crossing counts as under if the
@@ -87,6 +88,32 @@ a slip in `thread` or `circumference`.
 An ordinary ball takes under a second, or a few if it's densely woven. The time grows with the square
 of the number of rounds, so a densely woven ball of 10000 polygons can take half a minute, or longer
 if it has dozens of bands.
+
+## The worksheet
+
+    tmp/main examples/starflower.temari tmp/starflower --worksheet
+
+That prints the same report and saves the same pictures, and then prints four more parts. Distances
+are along the ball, to the nearest 0.1 mm, with halves rounded up.
+
+1. **Marking:** how far apart the nearest guide points are.
+2. **Guide circles:** each is one piece, of the circumference and two tails, whatever the needleful.
+3. **Steps:** a row for each round of each band, in stitching order. Stitch it at every center.
+4. **To buy:** each color's pieces and their exact sum, with the guide circles, and then the total.
+
+| In a step | |
+|-|-|
+| Color | Spelled as in the report |
+| Cut | The new pieces that begin here, one for each center. With `-`, go on with the band's last ones, which wait at their centers |
+| To | The distance from the center to a corner of the thread's middle, under the kind of point that the corner's guide line leads to first |
+| Passes | The bands that this round was asked to go under or weave with, whether or not they meet. A weave counts for both bands. Another band that has no thread on the ball yet is left out |
+
+A piece stitches whole, consecutive rounds of one band in one color. Its length is those rounds, a
+bite for each of their corners and two tails, rounded up once to a centimeter. It takes as many
+rounds as keep that at or under the needleful.
+
+With `--worksheet`, a round that needs more than the needleful by itself is a mistake in the pattern,
+and nothing is saved. The message names the first such round, and the piece that it needs.
 
 ## What's proved and what's tested
 
@@ -114,6 +141,17 @@ Proved, for every run that finishes:
   So where one woven thread heads in as the other heads out, the same one is on top whichever came
   first. Reading the requests, finding where threads meet and which way they're heading, stacking
   three or more, and drawing and counting that, is only tested.
+- A worksheet has one step for each round of the finished ball, in the ball's order and colors, and
+  no other. The distances to the corners, the spelling of the colors and the printing are only tested.
+- The passes that are found for a band take it under just where the rule for two threads does.
+  Putting them in order on each step, without the bands that have no thread yet, is only tested.
+- Given the thread that each round takes, every round comes from exactly one piece, of its band and
+  color. A piece is its rounds and two tails, rounded up once, is no longer than the needleful, and
+  couldn't take its band's next round. Cutting is refused just when a round is too long by itself,
+  and for the first such round. Measuring a round with its bites, putting each piece on its step,
+  once for each center, and leaving the folder alone after a refusal, is only tested.
+- What a worksheet buys is exactly what its guide circles and steps cut, in pieces and in length,
+  for each color and in all. The order of the colors, and the printing, are only tested.
 
 The rest is only tested, mostly against a model of a maker and a needle. The model has its own
 guide points, polygons, limits and stitching order, and doesn't read the pattern file.
@@ -131,6 +169,9 @@ guide points, polygons, limits and stitching order, and doesn't read the pattern
 - The pictures and the numbers are compared on generated patterns of three bands, and on one tangled
   pattern of four. The patterns in examples/, a ball of 1 m around and one of exactly 10000
   polygons are run to see that they give well-formed pictures.
+- The worksheet's steps, purchases and refusals, against a maker who keeps a thread at each center:
+  for every shape out to every limit, on generated patterns, and on the tangled one. The marking is
+  tested by examples. The longest worksheet, of 1666 steps, is run to see that it adds up.
 - Mistakes in a pattern and the exit codes are tested by examples. Saving is tested under simulated
   kills, power cuts and disk failures.
 
