@@ -1,7 +1,8 @@
 # Notes
 
 ## Open questions
-None.
+- What should a band with a border do if it has room for just one round? It gets the border alone,
+  since rule 3 says to use the room and rule 12 that the border is last. It could be refused instead.
 
 ## Rules that must always hold
 1. Every matching center is found, and is stitched exactly once in each round.
@@ -19,12 +20,17 @@ None.
 10. Every round at every center comes from exactly one piece, which is long enough for all of its
     rounds, and no longer than the needleful.
 11. What the worksheet tells me to buy is exactly what it tells me to cut.
+12. A band's border is its outermost round, and the last of its rounds to be stitched.
 
 ## Other rules
 - A band's limit is the first guide point that it reaches, by a corner or by a side, unless the
   pattern names a kind.
 - A band may touch its limit, but not pass it. One with no room for a single round is a mistake in
   the pattern, and nothing is saved.
+- A border is inside the limit too. If the band runs out of room, or has no `rounds`, the border is
+  the last round that fits, and it's the rounds inside it that give way.
+- A border is one of the rounds that I asked for. So with room for four, `rounds 4` and a border
+  are told as `4 of 5`. Its polygons count toward the 10000.
 - A pattern with too many polygons and another mistake is refused for the other mistake, unless that's
   a round that needs more than the needleful, which comes last of all.
 - A mistake in the pattern, even a short needleful, is told before any trouble with the folder.
