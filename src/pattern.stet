@@ -32,6 +32,7 @@ pub data Band {
   name: Text,
   figure: Figure,
   stripes: Stripes,
+  border: Dye?,  // The color of one more round, outside those of the stripes.
   start: Microns,
   rounds: RoundCount?,  // If this is none, the band grows until its limit.
   limit: Kind?,         // If this is none, the limit is the first guide point of any kind.

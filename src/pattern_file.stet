@@ -14,7 +14,8 @@ const ball_keywords: List<Text> = [
 ]
 
 const band_keywords: List<Text> = [
-  "shape", "around", "toward", "colors", "start", "rounds", "limit", "together", "under", "weave",
+  "shape", "around", "toward", "colors", "border", "start", "rounds", "limit", "together", "under",
+  "weave",
 ]
 
 // Beyond this, a thread's width would be lost in sphere.tolerance.
@@ -132,6 +133,7 @@ fn Section.band(self, division: Division, earlier: [Band]) -> Band {
     name,
     figure: @figure(division),
     stripes: @required("colors").stripes(),
+    border: if @find("border") is some(line) { line.dye() } else { none },
     start: @or_default("start", "0mm").length(),
     rounds: if @find("rounds") is some(line) { line.round_count(line.value) } else { none },
     limit: if @find("limit") is some(line) { line.kind(division.kinds()) } else { none },

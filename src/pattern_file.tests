@@ -17,6 +17,7 @@ const every_setting = """
     around 10-way
     toward 4-way
     colors white*2 crimson
+    border gold
     start 12mm
     rounds 9
     limit 6-way
@@ -44,6 +45,7 @@ test "every setting is read" {
   stars = parsed.bands[0]
   expect stars.figure == Figure { shape: :pentagon, around: :ten_way, toward: [:four_way] }
   expect (stars.name, stars.start, stars.rounds, stars.limit) == ("stars", 12_000, 9, :six_way)
+  expect stars.border?.color.rgba == 0xffd700ff
   expect parsed.bands[1].figure.toward == [:ten_way, :six_way]
   expect parsed.bands[1].stage == stars.stage
   expect parsed.underpasses == [
@@ -64,6 +66,7 @@ test "settings that are left out have defaults" {
   expect (parsed.wrap.color.rgba, parsed.guides.name) == (0x1c2541ff, "goldenrod")
   expect (parsed.bite, parsed.tail, parsed.needleful) == (2000, 50_000, 1_000_000)
   expect (parsed.bands[0].start, parsed.bands[0].rounds, parsed.bands[0].limit) == (0, none, none)
+  expect parsed.bands[0].border is none
   expect parsed.bands[0].stage < parsed.bands[1].stage
 }
 
@@ -122,6 +125,23 @@ test "any other mistake in a band says what to write" {
   expect mistake_in(ball + band + "together")
     == "line 7: there's no band above to work together with"
   expect mistake_in(ball + band + "together no") == "line 7: together takes no value"
+}
+
+test "a border may stand anywhere among its band's settings" {
+  var lines = band.lines().map(line => Text(line))
+  lines.insert(each(1..=4), "border #1d3557")
+  expect parse(ball + lines.join("\n")).bands[0].border?.color.rgba == 0x1d3557ff
+}
+
+test "a border is one solid color, with no count" {
+  value = each("", "golden", "transparent", "gold silver", "#fff #000", "gold*2", "gold*1")
+  expect mistake_in(ball + band + "border {value}")
+    == "line 7: '{value}' isn't a solid color, such as crimson or #f4a6b8"
+}
+
+test "a band has at most one border, and the ball has none" {
+  expect mistake_in(ball + band + "border gold\nborder gold") == "line 8: border is given twice"
+  expect mistake_in(ball + "border gold").starts_with("line 3: the ball has no setting 'border'")
 }
 
 test "an underpass has to name a band that's begun, once" {
