@@ -13,7 +13,12 @@ pub type Growth {
 
 // Grows a band for the `wanted` number of rounds, or as far as it can. Returns none if there's no
 // room for even one round.
-pub fn grow(start: Microns, thread_width: PositiveMicrons, room: Microns, wanted: Int?) -> Growth? {
+pub fn grow(
+  start: Microns,
+  thread_width: PositiveMicrons,
+  room: Microns,
+  wanted: i128?,
+) -> Growth? {
   require (wanted else 1) >= 1
   claim (result is none) == (start + thread_width > room)
   claim if result is some(growth) {
@@ -29,7 +34,7 @@ pub fn grow(start: Microns, thread_width: PositiveMicrons, room: Microns, wanted
 
   if room - start < thread_width { return none }
   fitting = (room - start) / thread_width
-  Growth { start, thread_width, room, rounds: min(wanted else fitting, fitting) }
+  Growth { start, thread_width, room, rounds: Int(min(wanted else fitting, fitting)) }
 }
 
 // Returns the inner and outer edges of a round's thread.

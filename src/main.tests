@@ -391,6 +391,22 @@ test "the longest bites and tails are refused with their true length" with scena
   })
 }
 
+test "a border is among the rounds that are told, and those that were asked for" with scenarios {
+  // The faces have room for 11 rounds.
+  (line, told) = each(
+    ("rounds 8", "9"),
+    ("rounds 10", "11"),
+    ("rounds 11", "11 of 12"),
+    ("rounds 9223372036854775807", "11 of 9223372036854775808"),
+    ("", "11"),
+  )
+
+  with_pattern(faces.replace("rounds 8", line) + "border gold", () => {
+    expect cells(run_command("pattern out").stdout)[3][3] == told
+    expect saved_picture("north").lines().last() == "faces | {told}"
+  })
+}
+
 // Runs the command on a plan, and passes on its report.
 fn after_stitching(plan: Plan, scene: fn(Str)) {
   with_pattern(plan.file(), () => {

@@ -34,13 +34,25 @@ pub data Band {
   stripes: Stripes,
   border: Dye?,  // The color of one more round, outside those of the stripes.
   start: Microns,
-  rounds: RoundCount?,  // If this is none, the band grows until its limit.
+  rounds: RoundCount?,  // Inside any border. If this is none, the band grows until its limit.
   limit: Kind?,         // If this is none, the limit is the first guide point of any kind.
   stage: Size,          // Bands of the same stage are worked together.
 }
 
+// Returns how many rounds were asked for, with the border. `rounds` may already be the largest Int.
+pub fn Band.wanted_rounds(self) -> i128? {
+  inside = i128(try @rounds)
+  if @border is none { inside } else { inside + 1 }
+}
+
+// Returns a round's color, in a band that really gets `round_count` rounds. The border is the last
+// of those, even if the limit stopped the band early.
+pub fn Band.dye(self, round: Size, round_count: Int) -> Dye {
+  if @border is some(border) and round + 1 == round_count { border } else { @stripe_dye(round) }
+}
+
 // The stripes repeat for as long as the band grows. Rounds are counted from 0.
-pub fn Band.dye(self, round: Size) -> Dye {
+pub fn Band.stripe_dye(self, round: Size) -> Dye {
   claim any index, stripe in @stripes {
     place = round % rounds_in(@stripes) - rounds_in(@stripes[..index])
     0 <= place < stripe.rounds and result == stripe.dye

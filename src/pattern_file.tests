@@ -56,7 +56,7 @@ test "every setting is read" {
 
 test "colors repeat as the band grows" {
   stars = parse(every_setting).bands[0]
-  expect List.filled_by(7, round => stars.dye(round).name).join(" ")
+  expect List.filled_by(7, round => stars.stripe_dye(round).name).join(" ")
     == "white white crimson white white crimson white"
 }
 

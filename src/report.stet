@@ -21,14 +21,15 @@ pub fn in_meters(microns: F64) -> Text { "{((microns / 10_000.0).ceil() / 100.0)
 pub fn last_round(ball: Temari, band: Size) -> Text {
   require band < ball.layouts.size
   claim result
-    == if ball.pattern.bands[band].rounds is some(asked) and asked > ball.last_round(band) {
-      "{ball.last_round(band)} of {asked}"
-    } else {
-      "{ball.last_round(band)}"
-    }
+    == if ball.pattern.bands[band].wanted_rounds() is some(asked)
+        and asked > ball.last_round(band) {
+          "{ball.last_round(band)} of {asked}"
+        } else {
+          "{ball.last_round(band)}"
+        }
 
   last = ball.last_round(band)
-  wanted = ball.pattern.bands[band].rounds else last
+  wanted = ball.pattern.bands[band].wanted_rounds() else last
   if wanted == last { "{last}" } else { "{last} of {wanted}" }
 }
 

@@ -29,8 +29,11 @@ pub type Temari {
     has_turn(@layouts, ring.turn) and is_in_place(@pattern, @layouts[ring.turn.band], ring)
   }
 
+  // A border is its band's last round, and the rounds inside it follow the list of colors.
   claim every ring in @rings {
-    ring.dye == @pattern.bands[ring.turn.band].dye(ring.turn.round)
+    band = @pattern.bands[ring.turn.band]
+    is_last = ring.turn.round == @layouts[ring.turn.band].growth.rounds - 1
+    ring.dye == ((if is_last { band.border } else { none }) else band.stripe_dye(ring.turn.round))
   }
 
   claim is_in_stitching_order(@pattern.bands, @rings)
@@ -53,14 +56,16 @@ pub const max_polygons = 10_000
 pub data TooManyPolygons { count: Int }
 
 // The band starts where it was asked to, and has the rounds that were asked for, or all that fit.
+// Its border is one more than its `rounds`.
 spec fn is_grown_as_asked(pattern: Pattern, band: Band, layout: Layout) -> Bool {
   grown = layout.growth
+  inside = grown.rounds - (if band.border is none { 0 } else { 1 })
   is_full = band.start + (grown.rounds + 1) * pattern.thread_width > grown.room
   layout.outlines.size > 0
     and grown.start == band.start
     and grown.thread_width == pattern.thread_width
-    and grown.rounds <= (band.rounds else grown.rounds)
-    and (band.rounds == grown.rounds or is_full)
+    and inside <= (band.rounds else inside)
+    and (band.rounds == inside or is_full)
 }
 
 spec fn has_turn(layouts: [Layout], turn: Turn) -> Bool {
@@ -126,7 +131,7 @@ fn lay_out(pattern: Pattern, guides: Guides, band: Band) -> Layout {
       .min_by(((_, room)) => room)
     else panic("a division has guide points")
 
-  grown = growth.grow(band.start, pattern.thread_width, room, band.rounds)
+  grown = growth.grow(band.start, pattern.thread_width, room, band.wanted_rounds())
     else fail NoRoom { band: band.name, limit, room }
   Layout { outlines, limit, growth: grown }
 }
@@ -137,7 +142,7 @@ fn ring_for(pattern: Pattern, layout: Layout, turn: Turn) -> Ring {
   (inner, outer) = layout.growth.edges(turn.round)
   Ring {
     turn,
-    dye: pattern.bands[turn.band].dye(turn.round),
+    dye: pattern.bands[turn.band].dye(turn.round, layout.growth.rounds),
     outline: layout.outlines[turn.center],
     inner: F64(inner) / radius(pattern),
     outer: F64(outer) / radius(pattern),

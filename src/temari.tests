@@ -115,6 +115,31 @@ test "any number of bands in a row can be worked together" {
   expect rounds.map(ring => ball.pattern.bands[ring.turn.band].name).join(" ") == expected
 }
 
+// Returns the colors at one center, from the inside out.
+fn colors_of(lines: Str) -> Text {
+  stitched(lines).rings.filter(ring => ring.turn.center == 0).map(ring => ring.dye.name).join(" ")
+}
+
+test "a border is one more round, outside the others" {
+  expect colors_of("{c8} {faces} colors red blue; rounds 3; border gold") == "red blue red gold"
+}
+
+test "a band that reaches its limit ends on its border, in the last round that fits" {
+  band =
+    "{c8} {faces} colors red blue; border gold; {each("", "rounds 3", "rounds 4", "rounds 9")};"
+  expect colors_of("{band} start 41mm") == "red blue red gold"
+  expect colors_of("{band} start 41.001mm") == "red blue gold"
+  expect colors_of("{band} start 44mm") == "gold"
+  expect stitched("{band} start 44.001mm") fails NoRoom { band: "faces", room: 45_000, .. }
+}
+
+test "a border's polygons count toward the 10000" {
+  bands = "circumference 80cm; division C8; thread 0.1mm; {faces} colors red; border gold;"
+    + "band b; shape hexagon; around 6-way; colors red; border gold;"
+  expect stitched("{bands} rounds 499").rings.size == 10_000
+  expect stitched("{bands} rounds 500") fails TooManyPolygons { count: 10_008 }
+}
+
 fn expect_the_makers_rings(plan: Plan) {
   (ball, laps) = (stitched(plan.file()), maker.stitch(plan))
   expect ball.rings.size == laps.size
