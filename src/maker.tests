@@ -1,5 +1,6 @@
 // A slow and obvious model of a maker who stitches a plan. It has its own centers, polygons, limits
 // and order, and mustn't take any of them from the program.
+import colors { Color }
 import math { pi, tau }
 import ./division { Division, Kind }
 import ./plans { BandPlan, Plan }
@@ -97,7 +98,11 @@ pub fn limit_of(plan: Plan, band: BandPlan) -> (Kind, Int) {
 }
 
 // One round of thread around one center. `inner` and `outer` are the apothems of its edges.
-pub data Lap { band: Size, round: Size, polygon: Polygon, inner: F64, outer: F64 }
+pub data Lap { band: Size, round: Size, is_border: Bool, polygon: Polygon, inner: F64, outer: F64 }
+
+pub fn Lap.dye(self) -> Color {
+  if @is_border { plans.border_dye(@band) } else { plans.dye(@band, @round) }
+}
 
 // Returns the laps in the order that they're stitched.
 pub fn stitch(plan: Plan) -> List<Lap> {
@@ -114,7 +119,8 @@ pub fn stitch(plan: Plan) -> List<Lap> {
   laps + take_turns(plan, in_hand)
 }
 
-// Adds a round to each of the bands in turn, until none of them can have another.
+// Adds a round to each of the bands in turn, until none of them can have another. The maker keeps
+// room for a band's border, and turns to it once no more of the rounds inside are wanted or fit.
 fn take_turns(plan: Plan, bands: [Size]) -> List<Lap> {
   rooms = bands.map(index => limit_of(plan, plan.bands[index]).1)
   var laps = List<Lap>(), round = 0
@@ -124,10 +130,14 @@ fn take_turns(plan: Plan, bands: [Size]) -> List<Lap> {
       band = plan.bands[index]
       edge = band.start + round * plan.thread
       if edge + plan.thread > rooms[position] { continue }
-      if band.rounds is some(wanted) and round >= wanted { continue }
+      if laps.any(lap => lap.band == index and lap.is_border) { continue }
+
+      has_enough = band.rounds is some(wanted) and round >= wanted
+      if has_enough and not band.has_border { continue }
+      is_border = band.has_border and (has_enough or edge + 2 * plan.thread > rooms[position])
       (inner, outer) = (plan.angle(edge), plan.angle(edge + plan.thread))
       for polygon in polygons(plan.division, band.motif) {
-        laps.push(Lap { band: index, round, polygon, inner, outer })
+        laps.push(Lap { band: index, round, is_border, polygon, inner, outer })
       }
     }
 

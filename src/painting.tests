@@ -39,7 +39,7 @@ fn expect_the_needles_color(plan: Plan, pixels: [Pixel]) {
     if is_at_an_edge(plan, laps, pixel) { continue }
 
     top = top_lap_at(plan, laps, pixel)
-    dye = top.map(index => plans.dye(laps[index].band, laps[index].round)) else plans.guides
+    dye = top.map(index => laps[index].dye()) else plans.guides
     var allowed = Strip.all.map(strip => hex(strip.tint(dye)))
     if top is none { allowed.push(plans.hex(plans.wrap)) }
     expect allowed.has(picture.color_at(pixel) else "")
@@ -66,6 +66,7 @@ test "the seam between two pieces of one thread is only a hairline" {
     limit: :first,
     start: 0,
     rounds: 1,
+    has_border: false,
     is_together: false,
     requests: [:over, :over, :over],
   }
@@ -98,6 +99,7 @@ test "a pixel beside a thin wedge of another thread is at an edge" {
     limit: :four,
     start: 4,
     rounds: 1,
+    has_border: false,
     is_together: false,
     requests: [:under, :weave, :over],
   }

@@ -19,6 +19,7 @@ pub data BandPlan {
   limit: Limit = :first,
   start: Int = 0,
   rounds: Int? = none,
+  has_border: Bool = false,
   is_together: Bool = false,
   under: List<Int> = [],
   weave: List<Int> = [],
@@ -39,6 +40,14 @@ pub fn dye(band: Int, round: Int) -> Color {
   colors.oklab(0.7, 0.08 * hue.cos(), 0.08 * hue.sin())
 }
 
+// A band's border is paler than any of those.
+pub fn border_dye(band: Int) -> Color {
+  require band < 4
+
+  hue = tau * F64(band) / 4.0
+  colors.oklab(0.7, 0.04 * hue.cos(), 0.04 * hue.sin())
+}
+
 pub fn hex(color: Color) -> Text { "#{Int(color.rgba).hex(8)[..6]}" }
 
 pub fn Plan.file(self) -> Text {
@@ -49,6 +58,7 @@ pub fn Plan.file(self) -> Text {
     lines += "colors {[0, 1, 2].map(round => hex(dye(index, round))).join(" ")};"
     lines += "start {millimeters(band.start)};"
     if band.rounds is some(count) { lines += "rounds {count};" }
+    if band.has_border { lines += "border {hex(border_dye(index))};" }
     if band.is_together { lines += "together;" }
     if not band.under.is_empty() { lines += "under {names(band.under)};" }
     if not band.weave.is_empty() { lines += "weave {names(band.weave)};" }

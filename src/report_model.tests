@@ -17,17 +17,18 @@ fn rounds_stitched(laps: [Lap], band: Size) -> Int {
 
 pub fn last_round(plan: Plan, laps: [Lap], band: Size) -> Text {
   last = rounds_stitched(laps, band)
-  if plan.bands[band].rounds is some(wanted) and wanted != last { return "{last} of {wanted}" }
-  "{last}"
+  inside = rounds_stitched(laps.filter(lap => not lap.is_border), band)
+  missing = (plan.bands[band].rounds else inside) - inside
+  if missing == 0 { "{last}" } else { "{last} of {last + missing}" }
 }
 
 // Returns the microns of each color, in the order that they're first used.
 pub fn skeins(plan: Plan, laps: [Lap]) -> List<(Color, F64)> {
   guides = F64(solids.circles(plan.division).size * plan.circumference)
   var dyes = List<Color>()
-  for lap in laps { dyes.push_unique(plans.dye(lap.band, lap.round)) }
+  for lap in laps { dyes.push_unique(lap.dye()) }
   [(plans.guides, guides)] + dyes.map(dye => {
-    (dye, laps.filter(lap => plans.dye(lap.band, lap.round) == dye).sum(lap => lap.length(plan)))
+    (dye, laps.filter(lap => lap.dye() == dye).sum(lap => lap.length(plan)))
   })
 }
 

@@ -57,6 +57,7 @@ pub data BandChoice {
   limit: Limit,
   start: Start,
   rounds: Rounds,
+  has_border: Bool,
   is_together: Bool,
   requests: [Request; 3],
 }
@@ -76,6 +77,7 @@ pub fn plan_of(division: Division, choices: [BandChoice; 3]) -> Plan {
       ..band,
       start: (room - plan.thread) * choice.start / 9000 * 1000,
       rounds: choice.rounds,
+      has_border: choice.has_border,
       is_together: choice.is_together and index > 0,
       under: others.filter(other => choice.requests[other] == :under),
       weave: others.filter(other => choice.requests[other] == :weave),
@@ -89,12 +91,13 @@ pub fn plan_of(division: Division, choices: [BandChoice; 3]) -> Plan {
 // of pieces. The first three are worked together, and the limit stops the last one early.
 pub fn tangled_plan(division: Division) -> Plan {
   bands: List<BandPlan> = [
-    BandPlan { motif: :pole_to_four, limit: :six, start: 14_000, weave: [0] },
+    BandPlan { motif: :pole_to_four, limit: :six, start: 14_000, has_border: true, weave: [0] },
     BandPlan {
       motif: :hexagon,
       limit: :pole,
       start: 9000,
-      rounds: 2,
+      rounds: 1,
+      has_border: true,
       is_together: true,
       weave: [0],
     },

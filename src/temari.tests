@@ -146,7 +146,7 @@ fn expect_the_makers_rings(plan: Plan) {
   for index, lap in laps {
     ring = ball.rings[index]
     expect (ring.turn.band, ring.turn.round) == (lap.band, lap.round)
-    expect ring.dye.color == plans.dye(lap.band, lap.round)
+    expect ring.dye.color == lap.dye()
     expect ring.inner.is_near(lap.inner, 1e-12) and ring.outer.is_near(lap.outer, 1e-12)
     expect ball.ring_length(ring).is_near(lap.length(plan), 1e-3)
 
@@ -163,6 +163,13 @@ fn expect_the_makers_rings(plan: Plan) {
 test "every figure is stitched as a maker would, out to every limit" {
   band = BandPlan { motif: each(Motif.all), limit: each(Limit.all), start: 1300 }
   expect_the_makers_rings(Plan { division: each(Division.all), bands: [band] })
+}
+
+test "a border is stitched as a maker would, whether or not the band has room for its rounds" {
+  var band = BandPlan { motif: each(Motif.all), rounds: each(none, 1, 2, 3), has_border: true }
+  plan = Plan { division: each(Division.all), thread: 1500 }
+  band.start = maker.limit_of(plan, band).1 - each(1..=3) * plan.thread
+  expect_the_makers_rings(Plan { ..plan, bands: [band] })
 }
 
 test "bands of different lengths are stitched in a maker's order, whichever are together" {

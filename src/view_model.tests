@@ -65,7 +65,7 @@ fn is_right(shown: Text?, plan: Plan, laps: [Lap], spot: Vector?) -> Bool {
   point = spot else return shown is none
   color = colors.parse(shown else "") else return false
   if stack_model.top_thread(plan, laps, point) is some(thread) {
-    return is_thread(color, plans.dye(thread.band, laps[thread.lap].round), thread.across)
+    return is_thread(color, laps[thread.lap].dye(), thread.across)
   }
 
   to_guide = solids.circles(plan.division).map(pole => point.dot(pole).abs().asin()).min()

@@ -16,25 +16,36 @@ pub table Spelling | word: Str | color: Str {
   like_guides      | "#909090" | "gray"
 }
 
-// A plan, with colors that its bands may share. Lengths are in microns.
-pub data Job { plan: Plan, colors: List<List<Spelling>>, bite: Int, tail: Int, needleful: Int }
+// A plan, with colors that its bands may share. `borders` has a color for each band, which is used
+// if the plan gives it a border. Lengths are in microns.
+pub data Job {
+  plan: Plan,
+  colors: List<List<Spelling>>,
+  borders: List<Spelling>,
+  bite: Int,
+  tail: Int,
+  needleful: Int,
+}
 
 pub data JobChoice {
   division: Division,
   bands: [BandChoice; 3],
   colors: [[Spelling; 3]; 3],
+  borders: [Spelling; 3],
   bite: u8,
   tail: u8,
   needleful: u8,
 }
 
-// Plans three bands of up to nine rounds, with a needleful that may hold none of them or several.
+// Plans three bands of up to nine rounds and a border, with a needleful that may hold none of them
+// or several.
 pub fn job_of(choice: JobChoice) -> Job {
   var plan = Plan { ..stack_model.plan_of(choice.division, choice.bands), thread: 700 }
   for index, band in choice.bands { plan.bands[index].rounds = band.rounds * band.rounds }
   Job {
     plan,
     colors: choice.colors.map(spellings => copy spellings[..]),
+    borders: copy choice.borders[..],
     bite: Int(choice.bite) * 11,
     tail: Int(choice.tail) * 101,
     needleful: 100_000 + Int(choice.needleful) * 2500,
@@ -50,6 +61,8 @@ pub fn Job.file(self) -> Text {
     if line.trim().starts_with("colors") {
       lines.push("colors {@colors[band].map(spelling => spelling.word).join(" ")}")
       band += 1
+    } else if line.starts_with("border") {
+      lines.push("border {@borders[band - 1].word}")
     } else {
       lines.push(line)
     }
@@ -59,6 +72,7 @@ pub fn Job.file(self) -> Text {
 }
 
 fn Job.spelling(self, lap: Lap) -> Spelling {
+  if lap.is_border { return @borders[lap.band] }
   @colors[lap.band][lap.round % @colors[lap.band].size]
 }
 

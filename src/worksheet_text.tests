@@ -268,13 +268,21 @@ test "every figure has a maker's worksheet, out to every limit" {
   band = BandPlan { motif: each(Motif.all), limit: each(Limit.all), start: 1300 }
   plan = Plan { division: each(Division.all), bands: [band] }
   colors: List<List<worksheet_model.Spelling>> = [[:red, :short_red, :long_red, :navy]]
-  expect_the_makers_worksheet(Job { plan, colors, bite: 1500, tail: 20_000, needleful: 500_000 })
+  expect_the_makers_worksheet(Job {
+    plan,
+    colors,
+    borders: [],
+    bite: 1500,
+    tail: 20_000,
+    needleful: 500_000,
+  })
 }
 
 test "a tangled ball has a maker's worksheet, or is refused, for any needleful" {
   expect_the_makers_worksheet(Job {
     plan: stack_model.tangled_plan(each(Division.all)),
     colors: [[:short_red], [:red], [:like_guides, :navy], [:navy]],
+    borders: [:navy, :long_red],
     bite: 2000,
     tail: 30_000,
     needleful: each(170_000, 200_000, 259_999, 400_000, 700_000, 9_000_000),
