@@ -41,6 +41,11 @@ pub data Band {
 
 // Returns how many rounds were asked for, with the border. `rounds` may already be the largest Int.
 pub fn Band.wanted_rounds(self) -> i128? {
+  claim (result is none) == (@rounds is none)
+  claim if result is some(wanted) and @rounds is some(count) {
+    wanted == count + (if @border is none { 0 } else { 1 })
+  }
+
   inside = i128(try @rounds)
   if @border is none { inside } else { inside + 1 }
 }

@@ -178,6 +178,28 @@ pub fn Temari.last_round(self, band: Size) -> Int {
   @layouts[band].growth.rounds
 }
 
+// However little room a band has, its border is there at every center. Each of the band's other
+// rounds, at any center, was stitched before it and lies inside it.
+pub proof fn border_finishes_the_band(ball: Temari, band: Size, center: Size) {
+  require band < ball.layouts.size and center < ball.layouts[band].outlines.size
+  require ball.pattern.bands[band].border is not none
+
+  claim any position, border in ball.rings {
+    grown = ball.layouts[band].growth
+    border.turn.band == band
+      and border.turn.center == center
+      and border.dye == ball.pattern.bands[band].border
+      and every index, ring in ball.rings {
+        if ring.turn.band == band and ring.turn.round != border.turn.round {
+          index < position and grown.edges(ring.turn.round).1 <= grown.edges(border.turn.round).0
+        }
+      }
+  }
+
+  last = Turn { band, round: ball.layouts[band].growth.rounds - 1, center }
+  prove ball.rings.count(ring => ring.turn == last) == 1
+}
+
 // Returns the microns of thread that the ring takes.
 pub fn Temari.ring_length(self, ring: Ring) -> F64 {
   ring.outline.perimeter(ring.apothem(0.5)) * radius(@pattern)
