@@ -89,6 +89,12 @@ red        1188.86 m
 Total      1193.36 m
 """
 
+# A border takes the place of the last round that fits, so the ball is no larger.
+Path("bordered.temari").write_text(FULL + "border gold\n")
+rows = [line.split() for line in draw(Path("bordered.temari")).splitlines()]
+assert rows[3][5:8] == ["500", "of", "100000"], rows[3]
+assert [row[0] for row in rows[-3:]] == ["red", "gold", "Total"] and rows[-1][1] == "1193.36", rows
+
 # One more round is refused, before even the folder is made.
 Path("over.temari").write_text(FULL.replace("7.41mm", "7.39mm"))
 run = subprocess.run([os.environ["PROGRAM"], "over.temari", "over"], capture_output=True, text=True)
