@@ -53,8 +53,9 @@ first, and then the bands, in the order that they're stitched.
 | `shape` | The polygon, from the table below | required |
 | `toward` | For a shape marked †, the kind of point that its corners aim at | required for those |
 | `colors` | A color for each round, where `red*3` is three rounds. The list repeats | required |
+| `border` | One color, as for `wrap`, for one more round that finishes the band | none |
 | `start` | The shortest distance from the center to a side, inside the first round | `0mm` |
-| `rounds` | The most rounds to stitch | as many as fit |
+| `rounds` | The most rounds to stitch, inside any border | as many as fit |
 | `limit` | The kind of guide point that the band mustn't pass, with a corner or a side | any kind |
 | `together` | Takes turns with the band above, a round at a time | waits until that one is done |
 | `under` | Bands whose thread this one passes under: any above it, or itself at other centers | none |
@@ -72,6 +73,15 @@ A guide point is named for how many guide lines leave it.
 In the report, a last round of `3 of 10` means that the limit stopped the band early, and the gap is
 how much more it could widen. Its thread lengths are of what lies on the ball. The worksheet adds
 the tails and the small stitch at each corner.
+
+A border is its band's outermost round, and the last to be stitched. `rounds` and `colors` describe
+the rounds inside it, so `rounds 4`, `colors crimson` and `border gold` stitch four crimson rounds,
+and then a gold round 5. It passes under, weaves, takes its turn and shares a piece as any other
+round does.
+
+A border stays within the limit too. A band that grows to its limit ends on its border, with one
+round fewer inside it, or with none if only one round fits. So with room for four rounds, that band
+gets three crimson and the gold, and its last round is told as `4 of 5`.
 
 A new thread goes just beneath the lowest thread that it must pass under at that spot, by `under` or
 by `weave`. So it's also beneath all that lies on that thread. A crossing counts as under if the
@@ -125,17 +135,20 @@ Proved, for every run that finishes:
   its centers in the order that they're listed. Splitting the file into lines, and listing the
   centers from north to south, is only tested.
 - A band begins at its start, each round is one thread farther out than the last, and no thread's
-  outer edge is beyond the distance to the limit. A band has no more rounds than you asked for, and
-  has fewer only if the next wouldn't fit. Reading those numbers, choosing the limit, measuring the
-  distance to it, and turning a distance into a polygon on the ball, is only tested. So is
-  accepting every pattern whose bands have room.
+  outer edge is beyond the distance to the limit. A band has no more rounds than you asked for,
+  counting a border as one, and has fewer only if the next wouldn't fit. Reading those numbers,
+  choosing the limit, measuring the distance to it, and turning a distance into a polygon on the
+  ball, is only tested. So is accepting every pattern whose bands have room.
+- A band with a border has a round of that color at every center, however little room it has. Each
+  of its other rounds is nearer the center, and is stitched earlier. Reading the `border` line is
+  only tested.
 - No finished ball has more than 10000 polygons. A pattern is refused for its size only if the rounds
   that its bands really get make more than that, and the refusal has their exact count. Printing
   that count, refusing at once and leaving the folder alone, is only tested.
 - A band's last round, such as `3` or `3 of 10`, names a round that's on the ball, and there's no
   later one. Printing it beside the right band, in the report and the pictures, is only tested.
-- Each round has the color that its band's list gives it. Reading that list, and drawing the color,
-  is only tested.
+- Each round but a border has the color that its band's list gives it. Reading that list, and
+  drawing the color, is only tested.
 - The rule for two threads puts the later on top, unless an underpass was requested between their
   bands, and never ignores a request. In a weave, the later thread passes under only on its way in.
   So where one woven thread heads in as the other heads out, the same one is on top whichever came
@@ -167,8 +180,8 @@ guide points, polygons, limits and stitching order, and doesn't read the pattern
   threads as the pictures are.
 - That thread of any color shows its edges, and that long names fit, by an estimate of their width.
 - The pictures and the numbers are compared on generated patterns of three bands, and on one tangled
-  pattern of four. The patterns in examples/, a ball of 1 m around and one of exactly 10000
-  polygons are run to see that they give well-formed pictures.
+  pattern of four, whose bands come with and without borders. The patterns in examples/, a ball of
+  1 m around and one of exactly 10000 polygons are run to see that they give well-formed pictures.
 - The worksheet's steps, purchases and refusals, against a maker who keeps a thread at each center:
   for every shape out to every limit, on generated patterns, and on the tangled one. The marking is
   tested by examples. The longest worksheet, of 1666 steps, is run to see that it adds up.
