@@ -27,10 +27,6 @@
   pattern names a kind.
 - A band may touch its limit, but not pass it. One with no room for a single round is a mistake in
   the pattern, and nothing is saved.
-- A border is inside the limit too. If the band runs out of room, or has no `rounds`, the border is
-  the last round that fits, and it's the rounds inside it that give way.
-- A border is one of the rounds that I asked for. So with room for four, `rounds 4` and a border
-  are told as `4 of 5`. Its polygons count toward the 10000.
 - A pattern with too many polygons and another mistake is refused for the other mistake, unless that's
   a round that needs more than the needleful, which comes last of all.
 - A mistake in the pattern, even a short needleful, is told before any trouble with the folder.
