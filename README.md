@@ -127,47 +127,57 @@ and nothing is saved. The message names the first such round, and the piece that
 
 ## What's proved and what's tested
 
-Proved, for every run that finishes:
-- The finished ball has each of a band's centers exactly once in each round, and nothing else.
-  Finding the centers is only tested.
-- The ball is stitched in the pattern's order. A band waits for those above it, unless it says
-  `together`. Any number of bands that are together take turns, a round at a time, and a round visits
-  its centers in the order that they're listed. Splitting the file into lines, and listing the
-  centers from north to south, is only tested.
-- A band begins at its start, each round is one thread farther out than the last, and no thread's
-  outer edge is beyond the distance to the limit. A band has no more rounds than you asked for,
-  counting a border as one, and has fewer only if the next wouldn't fit. Reading those numbers,
-  choosing the limit, measuring the distance to it, and turning a distance into a polygon on the
-  ball, is only tested. So is accepting every pattern whose bands have room.
-- A band with a border has a round of that color at every center, however little room it has. Each
-  of its other rounds is nearer the center, and is stitched earlier. Reading the `border` line is
-  only tested.
-- No finished ball has more than 10000 polygons. A pattern is refused for its size only if the rounds
-  that its bands really get make more than that, and the refusal has their exact count. Printing
-  that count, refusing at once and leaving the folder alone, is only tested.
-- A band's last round, such as `3` or `3 of 10`, names a round that's on the ball, and there's no
-  later one. Printing it beside the right band, in the report and the pictures, is only tested.
-- Each round but a border has the color that its band's list gives it. Reading that list, and
-  drawing the color, is only tested.
-- The rule for two threads puts the later on top, unless an underpass was requested between their
-  bands, and never ignores a request. In a weave, the later thread passes under only on its way in.
-  So where one woven thread heads in as the other heads out, the same one is on top whichever came
-  first. Reading the requests, finding where threads meet and which way they're heading, stacking
-  three or more, and drawing and counting that, is only tested.
-- A worksheet has one step for each round of the finished ball, in the ball's order and colors, and
-  no other. The distances to the corners, the spelling of the colors and the printing are only tested.
-- The passes that are found for a band take it under just where the rule for two threads does.
-  Putting them in order on each step, without the bands that have no thread yet, is only tested.
-- Given the thread that each round takes, every round comes from exactly one piece, of its band and
-  color. A piece is its rounds and two tails, rounded up once, is no longer than the needleful, and
-  couldn't take its band's next round. Cutting is refused just when a round is too long by itself,
-  and for the first such round. Measuring a round with its bites, putting each piece on its step,
-  once for each center, and leaving the folder alone after a refusal, is only tested.
-- What a worksheet buys is exactly what its guide circles and steps cut, in pieces and in length,
-  for each color and in all. The order of the colors, and the printing, are only tested.
+The proofs are about the ball and the worksheet as the command works them out, in every run that
+finishes. Three jobs that they all depend on are only tested:
+- Reading the pattern file.
+- The geometry: finding the centers and listing them from north to south, choosing a band's limit,
+  placing polygons on the ball, and measuring every distance and length of thread.
+- Drawing, printing and saving the results, and saving nothing after a refusal.
 
-The rest is only tested, mostly against a model of a maker and a needle. The model has its own
-guide points, polygons, limits and stitching order, and doesn't read the pattern file.
+Proved of the ball:
+- Each of a band's centers is stitched exactly once in each round, and nothing else is stitched.
+- A band waits for those above it, unless it says `together`. Bands that are together take turns, a
+  round at a time. Every round of a band visits its centers in the same order.
+- A band begins at its start, each round is one thread farther out than the last, and no thread's
+  outer edge is past the limit.
+- A band has no more rounds than you asked for, counting a border as one, and has fewer only if the
+  next wouldn't fit. That a band with room is never refused for lack of it is only tested.
+- A band with a border has it at every center, even if only one round fits. The band's other rounds
+  are inside the border, and are stitched before it.
+- Each round but a border has the color that its band's list gives it.
+- The last round that you're told, such as `3` or `3 of 10`, is the last that's stitched.
+- No ball has more than 10000 polygons. A pattern is refused for its size only if the rounds that its
+  bands really get make more than that, and the refusal has their exact count.
+
+Proved of the rule for which of two threads is on top:
+- The later thread is on top, unless you asked for `under` or `weave`.
+- With `under`, it always passes beneath the earlier thread of the band that you named.
+- With `weave`, it passes beneath on its way in, and over on its way out. So where one thread heads
+  in as the other heads out, it doesn't matter which was stitched first.
+
+Applying that rule to a ball is only tested: finding where threads meet and which way they're
+heading, and stacking three or more. So the overlaps in the pictures, and the report's overs and
+unders, aren't proved.
+
+Proved of the worksheet:
+- It has one step for each round of the ball, in the ball's order and colors, and no other.
+- A band's Passes ask for just the underpasses that the rule above gives it. Putting them on its
+  steps, without the bands that have no thread yet, is only tested.
+- What it tells you to buy is exactly what it tells you to cut, in pieces and in length, for each
+  color and in all.
+
+Proved of the rule for cutting pieces:
+- Every round comes from exactly one piece, of its band and color.
+- A piece is its rounds and two tails, rounded up once. It's no longer than the needleful, and takes
+  as many rounds as it can.
+- Cutting is refused just when a round is too long by itself, and for the first such round.
+
+Applying that rule to a ball is only tested: giving it the tail, the needleful and each round's color
+and length with its bites, and putting each piece on its step, once for each center. The guide
+circles' pieces are only tested too. So it isn't proved that you'll cut and buy enough.
+
+What's only tested is mostly compared with a model of a maker and a needle. The model has its own
+guide points, polygons, limits and stitching order, and doesn't read the pattern file. The tests cover:
 - The guide circles and centers, and every shape out to every limit, on both divisions.
 - The five saved pictures, on a grid of pixels: the viewpoint and size, the guide circles, and the
   color and edges of the thread that's on top. A fault that falls between those pixels, or is less
