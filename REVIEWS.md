@@ -33,3 +33,35 @@ For the owner to decide:
 5. **The worksheet says to take the centers eastward, but not from where.** A maker who begins at
    another guide line can get a few overlaps within a round the other way up from the pictures.
    Should it name the first center?
+
+## 2027-01-08, a second look, where the first didn't go
+
+No bug was found. The five questions above are still open.
+
+Tried:
+- The overs and unders of 600 generated balls of three to seven bands and up to 2490 polygons, against
+  a separate model. 22 differed, each with two bands on the very same line, where the model counted
+  rounding error as crossings. All agree once it leaves those out, as NOTES.md says to.
+- All five pictures of 24 such balls, in thick thread, as a browser draws them without the shading.
+  Of 9 million pixels, 17 differed from the model, and a finer look found each to be on an edge.
+- 400 patterns in round numbers, which have many ties. With no `border`, the report, worksheet and
+  pictures are byte for byte those of the build before borders. With one, they're those of the same
+  colors spelled out. Shuffling a band's lines changes nothing, and scaling the ball changes no crossing.
+- A pattern cut short at every byte, and 3000 with lines lost or moved, or with extreme lengths, counts
+  and colors. None panicked, and none that was refused printed a report or made the folder.
+- Options in any order; paths with `..`, wildcards or bytes that aren't UTF-8; a pattern given twice
+  over; the report or a picture as the pattern; and dark thread, and wide or right-to-left names.
+- One band of 8000 to 10000 polygons, in five shapes, took 5 to 25 s. 200 bands of one round, each
+  woven with itself, took 18 s. The largest picture, a layers.svg of 72 MB, opens in a browser.
+
+For the owner to decide:
+1. **A band can be wholly hidden while the report says "No threads cross."** On a 28cm C8 ball, give
+   two `square` bands `around 8-way` and `toward 4-way`, and forget `start`. The first has `rounds 5`
+   and `colors crimson`, and the second `rounds 8` and `colors ivory`. The ivory covers all of the
+   crimson, whose 0.42 m is still listed, and adding `weave` changes no picture. That follows NOTES.md,
+   but you read that table to learn whether a band will show. Should it tell of a band that lies along
+   another?
+2. **Thread that's underneath can show as faint dashes between two rounds.** On the same ball, give one
+   such band, `a`, `start 30mm`, `limit 8-way`, `rounds 20`, `colors navy*3 white*3` and `weave a`. In
+   a browser, south.svg has pale dashes where navy lies over white. They stay hairlines when you zoom
+   in. NOTES.md names only the seam within a thread that an underpass cuts. Are these acceptable too?
