@@ -123,6 +123,49 @@ test "a mistake in the pattern exits with 1" with scenarios {
   })
 }
 
+const small_c8 = "circumference 28cm\ndivision C8\n"
+
+fn squares(name: Str) -> Text {
+  "\nband {name}\n  shape square\n  around 8-way\n  toward 4-way\n"
+}
+
+test "a line of colors that looks like a comment exits with 1" with scenarios {
+  ball = "{small_c8}{squares("a")}  rounds 4\n"
+  (pattern, line, color) = each(
+    ("{ball}  colors #1d3557*2\n    #61a5c2*2\n", 10, "#61a5c2"),
+    ("#F4A6B8 ivory\n{ball}  colors crimson\n", 1, "#F4A6B8"),
+  )
+
+  with_pattern(pattern, () => {
+    advice = "a list of colors goes on one line, and a space after the # makes a comment"
+    expect run_command("pattern out") == refusal(1, "line {line}: '{color}' is a color: {advice}")
+    expect saved_files("out").all(file => file is none)
+  })
+}
+
+test "any other line that starts with # is a comment" with scenarios {
+  pattern = "#\n#1 of a pair\n{small_c8}{squares("a")}  #rounds 9\n  rounds 4\n"
+    + "  colors #1d3557*2 #61a5c2*2\n  # #bfe0ee*2\n  #colors #bfe0ee\n"
+  with_pattern(pattern, () => {
+    stdout = """
+      C8 ball, 280 mm around, in 0.7 mm thread
+
+      Band  Shape     Centers  Last round  Limit        Gap  Thread
+      a     square  6 x 8-way           4  4-way  24.627 mm  0.27 m
+
+      No threads cross.
+
+      Color      Thread
+      goldenrod  2.52 m
+      #1d3557    0.07 m
+      #61a5c2    0.21 m
+      Total      2.79 m
+
+      """
+    expect run_command("pattern out") == CommandResult { stdout }
+  })
+}
+
 test "a band that starts beyond its limit exits with 1" with scenarios {
   with_pattern(two_bands.replace("32mm", "40mm"), () => {
     expect run_command("pattern out")
