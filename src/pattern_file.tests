@@ -150,6 +150,47 @@ test "an underpass has to name a band that's begun, once" {
   expect mistake_in(ball + band + "under a\nweave a") == "line 8: this band already passes under a"
 }
 
+// Few digits, so that an alpha is often solid. The last one isn't hex.
+table Digit | text: Str {
+  zero      | "0"
+  small_f   | "f"
+  capital_f | "F"
+  g         | "g"
+}
+
+type DigitCount = Int where 0 <= it <= 9
+
+// Puts a line that starts with the word above each line of a pattern in turn, and below the last.
+fn expect_a_comment_unless_a_color(word: Str) {
+  is_color = mistake_in(ball + band.replace("red", word)) == "no mistake"
+  for line in ["{word}", "  {word}*2", "\t{word} ivory\r", "{word}*", "{word}*x*2 and more"] {
+    expect parse("# {line}\n{every_setting}") == parse(every_setting)
+    for place in 0..=every_setting.lines().size {
+      var lines = every_setting.lines().map(other => Text(other))
+      lines.insert(place, line)
+      text = "\u{feff}" + lines.join("\n")
+      if is_color {
+        expect mistake_in(text).starts_with("line {place + 1}: '{word}' is a color:")
+      } else {
+        expect parse(text) == parse(every_setting)
+      }
+    }
+  }
+}
+
+test "wherever it stands, a line is a comment just if 'colors' would refuse its #word" (
+  digits: [Digit; 9],
+  count: DigitCount,
+) {
+  expect_a_comment_unless_a_color("#" + digits[..count].map(digit => digit.text).join(""))
+}
+
+test "a #word that happens to spell a solid color isn't a comment" {
+  expect_a_comment_unless_a_color(
+    each("#bad", "#beef", "#decade", "#c0ffeeff", "#face", "#red", "##fff", "#fff,")
+  )
+}
+
 test "a damaged file is read or refused, without a panic" (position: u16, inserted: Text) {
   at = Int(position) % every_setting.size
   _ = mistake_in(every_setting[..at] + inserted + every_setting[at + 1..])
