@@ -70,6 +70,10 @@ A guide point is named for how many guide lines leave it.
 | `6-way` | 8 | 20 | `triangle` †, `hexagon` |
 | `4-way` | 12 | 30 | `square`, `diamond` |
 
+A list of colors goes on one line. So that none is lost as a comment, a line whose first word is a
+color such as `#61a5c2` or `#bad`, up to any `*`, is a mistake wherever it stands. A space after the
+`#` always makes a comment.
+
 In the report, a last round of `3 of 10` means that the limit stopped the band early, and the gap is
 how much more it could widen. Its thread lengths are of what lies on the ball. The worksheet adds
 the tails and the small stitch at each corner.

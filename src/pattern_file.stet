@@ -1,6 +1,6 @@
 // Reads a pattern file. Each line is a keyword and its value. The ball's lines come first, and then
 // each band's, after a line such as "band petals".
-import colors
+import colors { Color }
 import ./division { Division, Kind }
 import ./length { Microns, PositiveMicrons }
 import ./outline { Figure, Shape }
@@ -86,10 +86,12 @@ fn split_sections(text: Str) -> List<Section> {
   var sections: List<Section> = [Section { heading: none }]
   for index, raw_line in text.trim_prefix("\u{feff}").lines() {
     words = raw_line.words().list()
-    if words.is_empty() or words[0].starts_with("#") { continue }
+    if words.is_empty() { continue }
 
     line = Line { number: index + 1, keyword: words[0], value: words[1..].join(" ") }
-    if line.keyword == "band" {
+    if line.keyword.starts_with("#") {
+      line.check_comment()
+    } else if line.keyword == "band" {
       sections.push(Section { heading: line })
     } else {
       sections[sections.size - 1].add(line)
@@ -185,6 +187,15 @@ fn Section.underpasses(self, bands: [Band]) -> List<Underpass> {
 
 fn Line.mistake(self, message: Str) -> Mistake { Mistake { message: "line {@number}: {message}" } }
 
+// A color can start with # too, and one that was skipped as a comment would vanish from the ball.
+fn Line.check_comment(self) {
+  (name, _) = @keyword.cut('*')
+  if solid_color(name) is none { return }
+
+  advice = "a list of colors goes on one line, and a space after the # makes a comment"
+  fail @mistake("'{name}' is a color: {advice}")
+}
+
 fn Line.length(self) -> Microns {
   length.parse(@value)
     else fail @mistake("{@keyword} must be a length such as 0.7mm or 28cm, no finer than 0.001mm")
@@ -222,8 +233,13 @@ fn Line.round_count(self, digits: Str) -> RoundCount {
 fn Line.dye(self) -> Dye { @dye_named(@value) }
 
 fn Line.dye_named(self, name: Str) -> Dye {
-  if colors.parse(name) is some(color) and color.alpha() == 255 { return Dye { name, color } }
+  if solid_color(name) is some(color) { return Dye { name, color } }
   fail @mistake("'{name}' isn't a solid color, such as crimson or #f4a6b8")
+}
+
+fn solid_color(name: Str) -> Color? {
+  color = try colors.parse(name)
+  if color.alpha() == 255 { color } else { none }
 }
 
 // Reads a list such as "white*3 crimson".
