@@ -372,6 +372,8 @@ test "a worksheet says what to mark, cut, stitch and buy" with scenarios {
 
       Guide circles: 9 x 35 cm of goldenrod
       Stitch counterclockwise. Take the centers from north to south, and then eastward.
+      Pin two neighboring 8-way points as north and home.
+      Eastward begins at the line from north through home to south. A center on it comes first.
 
       Step  Band   Round  Color          Cut  To 8-way  To 6-way  To 4-way  Passes
          1  faces      1  crimson  6 x 93 cm         -   26.9 mm         -  -
@@ -388,6 +390,62 @@ test "a worksheet says what to mark, cut, stitch and buy" with scenarios {
       crimson        12   8.40 m
       white           6   1.74 m
       Total          27  13.29 m
+
+      """
+    expect run_command("pattern out --worksheet") == CommandResult { stdout }
+  })
+}
+
+test "a worksheet says where eastward begins" with scenarios {
+  pattern = """
+    circumference 30cm
+    division C10
+
+    band a
+      shape pentagon
+      around 10-way
+      toward 6-way
+      start 24mm
+      limit 10-way
+      rounds 4
+      colors crimson
+    """
+  with_pattern(pattern, () => {
+    stdout = """
+      C10 ball, 300 mm around, in 0.7 mm thread
+
+      Band  Shape         Centers  Last round  Limit         Gap  Thread
+      a     pentagon  12 x 10-way           4  10-way  26.062 mm  8.10 m
+
+      Later thread  Earlier thread  Crosses over  Passes under
+      a             a                         60             0
+
+      Color       Thread
+      goldenrod   4.50 m
+      crimson     8.10 m
+      Total      12.60 m
+
+      From    To      Distance
+      10-way  10-way   52.9 mm
+      10-way  6-way    31.1 mm
+      10-way  4-way    26.4 mm
+      6-way   4-way    17.4 mm
+
+      Guide circles: 15 x 40 cm of goldenrod
+      Stitch counterclockwise. Take the centers from north to south, and then eastward.
+      Pin two neighboring 10-way points as north and home.
+      Eastward begins at the line from north through home to south. A center on it comes first.
+
+      Step  Band  Round  Color           Cut  To 10-way  To 6-way  To 4-way  Passes
+         1  a         1  crimson  12 x 82 cm          -   28.9 mm         -  -
+         2  a         2  crimson           -          -   29.6 mm         -  -
+         3  a         3  crimson           -          -   30.4 mm         -  -
+         4  a         4  crimson           -          -   31.2 mm         -  -
+
+      Color      Pieces   To buy
+      goldenrod      15   6.00 m
+      crimson        12   9.84 m
+      Total          27  15.84 m
 
       """
     expect run_command("pattern out --worksheet") == CommandResult { stdout }
@@ -508,6 +566,8 @@ test "a border has its own step on the worksheet" with scenarios {
 
       Guide circles: 15 x 40 cm of goldenrod
       Stitch counterclockwise. Take the centers from north to south, and then eastward.
+      Pin two neighboring 10-way points as north and home.
+      Eastward begins at the line from north through home to south. A center on it comes first.
 
       Step  Band    Round  Color           Cut  To 10-way  To 6-way  To 4-way  Passes
          1  petals      1  ivory    12 x 18 cm          -   10.3 mm         -  -
@@ -592,6 +652,8 @@ test "a border takes its turn by its number, among bands that are together" with
 
       Guide circles: 9 x 38 cm of goldenrod
       Stitch counterclockwise. Take the centers from north to south, and then eastward.
+      Pin two neighboring 8-way points as north and home.
+      Eastward begins at the line from north through home to south. A center on it comes first.
 
       Step  Band       Round  Color          Cut  To 8-way  To 6-way  To 4-way  Passes
          1  squares        1  navy     6 x 41 cm         -         -   26.0 mm  -
@@ -672,6 +734,8 @@ test "a border weaves and passes under as its band does" with scenarios {
 
       Guide circles: 9 x 38 cm of goldenrod
       Stitch counterclockwise. Take the centers from north to south, and then eastward.
+      Pin two neighboring 8-way points as north and home.
+      Eastward begins at the line from north through home to south. A center on it comes first.
 
       Step  Band       Round  Color            Cut  To 8-way  To 6-way  To 4-way  Passes
          1  squares        1  steelblue  6 x 52 cm         -         -   38.0 mm  weave squares
@@ -729,6 +793,8 @@ test "a border shares a piece with the round before it, however its color is spe
 
       Guide circles: 9 x 34 cm of goldenrod
       Stitch counterclockwise. Take the centers from north to south, and then eastward.
+      Pin two neighboring 8-way points as north and home.
+      Eastward begins at the line from north through home to south. A center on it comes first.
 
       Step  Band  Round  Color        Cut  To 8-way  To 6-way  To 4-way  Passes
          1  eyes      1  red    6 x 15 cm         -    4.7 mm    4.7 mm  -

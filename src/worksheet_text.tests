@@ -148,6 +148,8 @@ test "the starflower takes 89.44 m with its tails and corner stitches" {
 
     Guide circles: 15 x 40 cm of goldenrod
     Stitch counterclockwise. Take the centers from north to south, and then eastward.
+    Pin two neighboring 10-way points as north and home.
+    Eastward begins at the line from north through home to south. A center on it comes first.
 
     Step  Band    Round  Color           Cut  To 10-way  To 6-way  To 4-way  Passes
        1  leaves      1  #2d6a4f  20 x 37 cm    14.4 mm         -         -  -
@@ -220,6 +222,8 @@ test "woven bands that take turns share their colors with each other and with th
 
     Guide circles: 15 x 40 cm of gold
     Stitch counterclockwise. Take the centers from north to south, and then eastward.
+    Pin two neighboring 10-way points as north and home.
+    Eastward begins at the line from north through home to south. A center on it comes first.
 
     Step  Band   Round  Color         Cut  To 10-way  To 6-way  To 4-way  Passes
        1  stars      1  white  12 x 51 cm          -         -   22.3 mm  -
