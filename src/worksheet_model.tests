@@ -192,3 +192,32 @@ fn purchase_row(name: Str, threads: [Thread]) -> List<Text> {
   meters = F64(threads.sum(thread => thread.centimeters)) / 100.0
   [name, "{threads.size}", "{meters.to_fixed(2)} m"]
 }
+
+// Two neighboring points that a maker has pinned.
+pub data Pins { north: Vector, home: Vector }
+
+// Lists every way to pin two neighboring points of a kind.
+pub fn all_pins(division: Division, kind: Kind) -> List<Pins> {
+  points = solids.points(division, kind)
+  points.flat_map(north => {
+    nearest = points.sorted_by(point => -point.dot(north))[1]
+    neighbors = points.filter(point => (point - nearest).dot(north).abs() < 1e-9)
+    neighbors.map(home => Pins { north, home })
+  })
+}
+
+// Turns the ball to have north up the z axis, and home facing a maker who's on the x axis. Then y
+// is to the maker's right, which is east.
+pub fn Pins.turn_upright(self, point: Vector) -> Vector {
+  right = sphere.unit(@north.cross(@home))
+  Vector { x: point.dot(right.cross(@north)), y: point.dot(right), z: point.dot(@north) }
+}
+
+// Takes the centers from north to south, and then eastward from the line through home.
+pub fn Pins.in_order(self, centers: [Vector]) -> List<Vector> {
+  centers.sorted_by(center => {
+    held = @turn_upright(center)
+    east = held.y.atan2(held.x)
+    ((1.0 - held.z).round_to(6), if east < -1e-9 { east + tau } else { east })
+  })
+}

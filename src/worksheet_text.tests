@@ -3,6 +3,7 @@ import ./division { Division }
 import ./maker
 import ./plans { BandPlan, Plan }
 import ./samples { Limit, Motif, c8, cells, starflower, stitched }
+import ./solids
 import ./stack_model
 import ./worksheet_model { Job, JobChoice }
 
@@ -246,6 +247,29 @@ test "woven bands that take turns share their colors with each other and with th
     Total     113  36.90 m
 
     """
+}
+
+test "from any two pins that the worksheet allows, a maker takes the centers as they're drawn" {
+  (division, motif) = (each(Division.all), each(Motif.all))
+  plan = Plan { division, bands: [BandPlan { motif, rounds: 1 }] }
+  printed = worksheet_for(plan.file())
+  choices = Kind.all
+    .filter(
+      kind => printed.contains("Pin two neighboring {kind.ways}-way points as north and home")
+    )
+    .flat_map(kind => worksheet_model.all_pins(division, kind))
+
+  // Each of the solid's edges can be pinned either way round.
+  expect choices.size == if division == :c8 { 24 } else { 60 }
+
+  drawn = stitched(plan.file()).rings.map(ring => ring.outline.center)
+  centers = solids.points(division, maker.kinds_of(motif, division).0)
+  expect drawn.size == centers.size
+  for pins in choices {
+    for index, center in pins.in_order(centers) {
+      expect (pins.turn_upright(center) - drawn[index]).length() < 1e-9
+    }
+  }
 }
 
 fn expect_the_makers_worksheet(job: Job) {
