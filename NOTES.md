@@ -22,6 +22,7 @@
 11. What the worksheet tells me to buy is exactly what it tells me to cut.
 12. A band's border is its outermost round, and the last of its rounds to be stitched.
 13. A line of colors is never silently taken for a comment.
+14. Following the worksheet, from any two neighboring pins, stitches the ball that's drawn.
 
 ## Other rules
 - A band's limit is the first guide point that it reaches, by a corner or by a side, unless the

@@ -115,6 +115,10 @@ are along the ball, to the nearest 0.1 mm, with halves rounded up.
 3. **Steps:** a row for each round of each band, in stitching order. Stitch it at every center.
 4. **To buy:** each color's pieces and their exact sum, with the guide circles, and then the total.
 
+Each round takes its centers from north to south, and then eastward. Pin any two neighboring 8-way
+points, or 10-way on a C10 ball, as north and home. East is to the right when north is up. Eastward
+begins at the line from north through home to south, and a center on that line comes first.
+
 | In a step | |
 |-|-|
 | Color | Spelled as in the report |

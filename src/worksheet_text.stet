@@ -9,9 +9,12 @@ import ./worksheet { Cut, Step, Worksheet }
 const empty_cell = "-"
 
 pub fn text(pattern: Pattern, sheet: Worksheet) -> Text {
-  [marking_table(sheet), guide_lines(sheet), steps_table(pattern, sheet), buying_table(sheet)].join(
-    "\n"
-  )
+  [
+    marking_table(sheet),
+    guide_lines(pattern, sheet),
+    steps_table(pattern, sheet),
+    buying_table(sheet),
+  ].join("\n")
 }
 
 fn marking_table(sheet: Worksheet) -> Text {
@@ -23,9 +26,11 @@ fn marking_table(sheet: Worksheet) -> Text {
   unicode.format_table(rows, [:left, :left, :right])
 }
 
-fn guide_lines(sheet: Worksheet) -> Text {
+fn guide_lines(pattern: Pattern, sheet: Worksheet) -> Text {
   "Guide circles: {describe_cut(sheet.guide_circles)} of {sheet.guide_circles.dye.name}\n"
     + "Stitch counterclockwise. Take the centers from north to south, and then eastward.\n"
+    + "Pin two neighboring {pattern.division.pole.label} points as north and home.\n"
+    + "Eastward begins at the line from north through home to south. A center on it comes first.\n"
 }
 
 fn steps_table(pattern: Pattern, sheet: Worksheet) -> Text {
