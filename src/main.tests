@@ -116,6 +116,130 @@ test "hearts that pass under the leaves are told as under the petals on those le
   })
 }
 
+test "a band that's hidden along another is told, though no threads cross" with scenarios {
+  pattern = """
+    circumference 28cm
+    division C8
+
+    band a
+      shape square
+      around 8-way
+      toward 4-way
+      rounds 5
+      colors crimson
+
+    band b
+      shape square
+      around 8-way
+      toward 4-way
+      rounds 8
+      colors ivory
+    """
+  with_pattern(pattern, () => {
+    stdout = """
+      C8 ball, 280 mm around, in 0.7 mm thread
+
+      Band  Shape     Centers  Last round  Limit        Gap  Thread
+      a     square  6 x 8-way           5  4-way  23.927 mm  0.42 m
+      b     square  6 x 8-way           8  4-way  21.827 mm  1.08 m
+
+      No threads cross.
+      Bands a and b lie along each other for 3.5 mm of their width.
+
+      Color      Thread
+      goldenrod  2.52 m
+      crimson    0.42 m
+      ivory      1.08 m
+      Total      4.02 m
+
+      """
+    expect run_command("pattern out") == CommandResult { stdout }
+  })
+}
+
+test "bands of one figure are told if their real widths overlap, and not if they touch"
+    with scenarios {
+  pattern = """
+    circumference 28cm
+    division C8
+    thread 1mm
+
+    band inner
+      shape square
+      around 8-way
+      toward 4-way
+      start 18mm
+      rounds 2
+      colors navy
+      border white
+
+    band outer
+      shape square
+      around 8-way
+      toward 4-way
+      start 21mm
+      rounds 20
+      colors teal
+
+    band turned
+      shape square
+      around 8-way
+      toward 6-way
+      start 19mm
+      rounds 2
+      colors pink
+
+    band across
+      shape square
+      around 8-way
+      toward 4-way
+      start 20.25mm
+      rounds 4
+      colors orange
+      under inner
+
+    band rim
+      shape square
+      around 8-way
+      toward 4-way
+      start 26.4mm
+      colors black
+    """
+  with_pattern(pattern, () => {
+    stdout = """
+      C8 ball, 280 mm around, in 1 mm thread
+
+      Band    Shape     Centers  Last round  Limit       Gap  Thread
+      inner   square  6 x 8-way           3  4-way  6.427 mm  2.58 m
+      outer   square  6 x 8-way     6 of 20  4-way  0.427 mm  6.08 m
+      turned  square  6 x 8-way           2  6-way     14 mm  1.76 m
+      across  square  6 x 8-way           4  4-way  3.177 mm  3.82 m
+      rim     square  6 x 8-way           1  4-way  0.027 mm  1.11 m
+
+      Later thread  Earlier thread  Crosses over  Passes under
+      turned        inner                    288             0
+      turned        outer                    528             0
+      across        turned                   288            96
+      rim           turned                    48             0
+      Bands inner and across lie along each other for 0.75 mm of their width.
+      Bands outer and across lie along each other for 3.25 mm of their width.
+      Bands outer and rim lie along each other for 0.6 mm of their width.
+
+      Color       Thread
+      goldenrod   2.52 m
+      navy        1.68 m
+      white       0.90 m
+      teal        6.08 m
+      pink        1.76 m
+      orange      3.82 m
+      black       1.11 m
+      Total      17.84 m
+
+      """
+    expect run_command("pattern out") == CommandResult { stdout }
+  })
+}
+
 test "a mistake in the pattern exits with 1" with scenarios {
   with_pattern(two_bands.replace("1mm", "0mm"), () => {
     expect run_command("pattern out") == refusal(1, "line 3: thread can't be zero")
