@@ -1080,7 +1080,8 @@ fn expect_true_numbers(plan: Plan) {
       printed.split_text("\n\n").list() else panic("expected 3 tables")
     expect cells(bands)[1..]
       == List.filled_by(plan.bands.size, band => report_model.band_row(plan, laps, band))
-    expect cells(crossings) == report_model.crossing_rows(plan)
+    overlaps = report_model.overlap_lines(plan, laps).flat_map(line => cells(line))
+    expect cells(crossings) == report_model.crossing_rows(plan) + overlaps
     expect cells(colors) == color_rows
 
     for side in Side.all {

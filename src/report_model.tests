@@ -70,3 +70,31 @@ pub fn crossing_rows(plan: Plan) -> List<List<Text>> {
 
   rows
 }
+
+// Adds up how much of each round of one band is shared with each round of the other.
+fn shared_microns(plan: Plan, laps: [Lap], first: Size, second: Size) -> Int {
+  var shared = 0
+  for round in 0..rounds_stitched(laps, first) {
+    for other in 0..rounds_stitched(laps, second) {
+      apart = plan.bands[first].start - plan.bands[second].start + (round - other) * plan.thread
+      shared += max(plan.thread - apart.abs(), 0)
+    }
+  }
+
+  shared
+}
+
+// Returns the lines that tell of bands that lie along each other.
+pub fn overlap_lines(plan: Plan, laps: [Lap]) -> List<Text> {
+  var lines = List<Text>()
+  for second, band in plan.bands {
+    for first, above in plan.bands[..second] {
+      if above.motif != band.motif { continue }
+      shared = F64(shared_microns(plan, laps, first, second)) / 1000.0
+      if shared == 0.0 { continue }
+      lines.push("Bands b{first} and b{second} lie along each other for {shared} mm of their width.")
+    }
+  }
+
+  lines
+}
