@@ -23,6 +23,7 @@
 12. A band's border is its outermost round, and the last of its rounds to be stitched.
 13. A line of colors is never silently taken for a comment.
 14. Following the worksheet, from any two neighboring pins, stitches the ball that's drawn.
+15. I'm told of two bands of the same centers, shape and `toward` exactly when their widths overlap.
 
 ## Other rules
 - A band's limit is the first guide point that it reaches, by a corner or by a side, unless the

@@ -95,6 +95,16 @@ If that spot is exactly on a third band's edge or corner line, the crossing is j
 the later thread, just inside the earlier thread's polygon. Should the later thread run right along
 that line, it's judged on the side toward its own center. The line between two rounds isn't an edge.
 
+A band may be stitched along another, and so hide it without crossing it. Under the crossings, the
+report has a line for each two bands with the same `around`, `shape` and `toward` whose widths overlap:
+
+    Bands a and b lie along each other for 3.5 mm of their width.
+
+A band's width runs from its `start` to the outer edge of the last round that it really gets, border
+included. Bands that only touch get no line. A line names the higher band in the pattern first, and
+the lines are in the order of their second bands, and then their first. No other way of hiding a band
+is told, so look at the pictures too.
+
 A ball may have at most 10000 polygons: each band's centers times the rounds that it really gets,
 added up over the bands. More is a mistake in the pattern, and nothing is saved. The usual cause is
 a slip in `thread` or `circumference`.

@@ -56,6 +56,21 @@ pub fn Growth.gap(self) -> Microns {
   @room - @edges(@rounds - 1).1
 }
 
+// Returns how much of their width two bands have in common.
+pub fn Growth.shared_width(self, other: Growth) -> Microns {
+  // The microns that are under both bands make one stretch, of just that length.
+  claim every micron: Int {
+    (@covers(micron) and other.covers(micron)) == (0 <= micron - max(@start, other.start) < result)
+  }
+
+  inner = max(@start, other.start)
+  outer = min(@edges(@rounds - 1).1, other.edges(other.rounds - 1).1)
+  max(outer - inner, 0)
+}
+
+// Whether the band lies on the micron that begins this far from its center.
+spec fn Growth.covers(self, micron: Int) -> Bool { 0 <= micron - @start < @rounds * @thread_width }
+
 test "a band may touch its limit, but not pass it" {
   expect grow(1000, 500, 3000, none)?.rounds == 4
   expect grow(1000, 500, 2999, none)?.rounds == 3

@@ -2,10 +2,12 @@
 import unicode
 import ./layering
 import ./length
+import ./overlap
 import ./temari { Temari }
 
 pub fn text(ball: Temari) -> Text {
-  ["{title(ball)}\n", bands_table(ball), crossings_table(ball), thread_table(ball)].join("\n")
+  crossings = crossings_table(ball) + overlap_lines(ball)
+  ["{title(ball)}\n", bands_table(ball), crossings, thread_table(ball)].join("\n")
 }
 
 pub fn title(ball: Temari) -> Text {
@@ -64,6 +66,17 @@ fn crossings_table(ball: Temari) -> Text {
   }
 
   unicode.format_table(rows, [:left, :left, :right, :right])
+}
+
+fn overlap_lines(ball: Temari) -> Text {
+  var lines = ""
+  for pair in overlap.all(ball) {
+    names = "{ball.pattern.bands[pair.first].name} and {ball.pattern.bands[pair.second].name}"
+    width = length.in_millimeters(pair.width)
+    lines.add("Bands {names} lie along each other for {width} of their width.\n")
+  }
+
+  lines
 }
 
 fn thread_table(ball: Temari) -> Text {

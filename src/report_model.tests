@@ -92,7 +92,9 @@ pub fn overlap_lines(plan: Plan, laps: [Lap]) -> List<Text> {
       if above.motif != band.motif { continue }
       shared = F64(shared_microns(plan, laps, first, second)) / 1000.0
       if shared == 0.0 { continue }
-      lines.push("Bands b{first} and b{second} lie along each other for {shared} mm of their width.")
+      lines.push(
+        "Bands b{first} and b{second} lie along each other for {shared} mm of their width."
+      )
     }
   }
 
