@@ -3,7 +3,7 @@ import vectors { vec2 }
 import server/scenarios { CommandResult, read_file, run_command, write_file }
 import ./division { Division }
 import ./maker
-import ./plans { Plan }
+import ./plans { BandPlan, Plan }
 import ./report_model
 import ./samples { cells, starflower }
 import ./stack_model { BandChoice }
@@ -1007,6 +1007,53 @@ test "every saved view of any ball shows the thread that's on top" (
 ) with scenarios {
   set_time_limit(120s)
   expect_true_views(stack_model.plan_of(division, choices), 12)
+}
+
+fn navy_and_white(request: Str) -> Text {
+  "{small_c8}{squares("a")}start 30mm\nlimit 8-way\nrounds 20\ncolors navy*3 white*3\n{request}"
+}
+
+test "a wide band that weaves with itself has its overs and unders told" with scenarios {
+  with_pattern(navy_and_white("weave a"), () => {
+    stdout = """
+      C8 ball, 280 mm around, in 0.7 mm thread
+
+      Band  Shape     Centers  Last round  Limit    Gap   Thread
+      a     square  6 x 8-way          20  8-way  26 mm  27.07 m
+
+      Later thread  Earlier thread  Crosses over  Passes under
+      a             a                       4632          4968
+
+      Color       Thread
+      goldenrod   2.52 m
+      navy       14.81 m
+      white      12.27 m
+      Total      29.59 m
+
+      """
+    expect run_command("pattern out") == CommandResult { stdout }
+  })
+}
+
+test "no white shows between navy rounds that lie over it" with scenarios {
+  set_time_limit(120s)
+  is_woven = each(true, false)
+  var band = BandPlan { motif: :pole_to_four, limit: :pole, start: 30_000, rounds: 20 }
+  if is_woven { band.weave.push(0) }
+  plan = Plan { division: :c8, circumference: 280_000, thread: 700, bands: [band] }
+  sight = Sight { eye: Side.south.eye(:c8), middle: vec2(460.0, 520.0), radius: 400.0 }
+  between_navy =
+    view_model.seams(sight, plan, maker.stitch(plan), 2000).filter(seam => seam.inner.round % 6 < 2)
+  expect between_navy.size > 100
+
+  with_pattern(navy_and_white(if is_woven { "weave a" } else { "" }), () => {
+    expect run_command("pattern out").exit_code == 0
+    picture = saved_picture("south")
+    for seam in between_navy {
+      expect picture.share_at(seam.pixel, color => color is "#ffffff" | "#cecece")
+        < view_model.hairline_share
+    }
+  })
 }
 
 test "no highlight or shadow hides the starflower's colors" with scenarios {

@@ -1,5 +1,6 @@
 // What a picture of a plan should show at each pixel, by the models of a maker and a needle.
 import colors { Color }
+import random
 import vectors { vec2 }
 import ./division { Division }
 import ./maker { Lap }
@@ -35,9 +36,16 @@ pub fn Side.eye(self, division: Division) -> Vector {
 fn Sight.spot_at(self, pixel: Pixel) -> Vector? {
   flat = (pixel - @middle) / @radius
   if flat.length() >= 1.0 { return none }
+  @east() * flat.x + @east().cross(@eye) * flat.y + @eye * (1.0 - flat.dot(flat)).sqrt()
+}
+
+fn Sight.pixel_at(self, spot: Vector) -> Pixel {
+  @middle + vec2(spot.dot(@east()), spot.dot(@east().cross(@eye))) * @radius
+}
+
+fn Sight.east(self) -> Vector {
   longitude = @eye.y.atan2(@eye.x)
-  east = Vector { x: -longitude.sin(), y: longitude.cos(), z: 0.0 }
-  east * flat.x + east.cross(@eye) * flat.y + @eye * (1.0 - flat.dot(flat)).sqrt()
+  Vector { x: -longitude.sin(), y: longitude.cos(), z: 0.0 }
 }
 
 // Whether `shown` is right for a thread of this dye, `across` of the way from one edge to the
@@ -98,4 +106,39 @@ pub fn wrong_pixels(
       is_right(picture.color_at(pixel + nudge), plan, laps, sight.spot_at(pixel + nudge))
     })
   })
+}
+
+// A pixel on the line between two neighboring rounds, which are on top all over it.
+pub data Seam { pixel: Pixel, inner: Lap, outer: Lap }
+
+// The hairline where an underpass cuts a thread may cross a seam, and show this much of a pixel.
+pub const hairline_share = 0.05
+
+// Tries random spots between rounds. It keeps away from the rim, where a pixel spans whole threads.
+pub fn seams(sight: Sight, plan: Plan, laps: [Lap], tries: Size) -> List<Seam> {
+  var rng = random.new(1), found = List<Seam>()
+  if laps.is_empty() { return found }
+
+  for _ in 0..tries {
+    outer = rng.below(laps.size)
+    lap = laps[outer]
+    (from, to) = lap.polygon.side(rng.below(lap.polygon.corners.size), lap.inner)
+    spot = sphere.unit(from.mix(to, rng.float()))
+    if spot.dot(sight.eye) < 0.4 { continue }
+
+    inner = laps[..outer].find_last_where(other => {
+      other.band == lap.band and other.polygon.center == lap.polygon.center
+    }) else continue
+
+    pixel = sight.pixel_at(spot)
+    is_on_top = viewer.points_in(pixel).all(point => [1.0, 2.0].all(spread => {
+      beside = sight.spot_at(pixel.mix(point, spread)) else panic("the spot is far from the rim")
+      top = stack_model.top_thread(plan, laps, beside)?.lap
+      top == inner or top == outer
+    }))
+
+    if is_on_top { found.push(Seam { pixel, inner: laps[inner], outer: lap }) }
+  }
+
+  found
 }

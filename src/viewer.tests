@@ -222,15 +222,39 @@ fn Border.winding(self, pixel: Pixel) -> Int {
   turns
 }
 
-fn Picture.top_fill(self, pixel: Pixel) -> Size? {
-  @fills.find_last_where(fill => match fill.area {
+fn Fill.covers(self, pixel: Pixel) -> Bool {
+  match @area {
     :disk(center, radius) => (pixel - center).length() < radius
     :path(borders) => borders.sum(border => border.winding(pixel)) != 0
-  })
+  }
+}
+
+fn Picture.top_fill(self, pixel: Pixel) -> Size? {
+  @fills.find_last_where(fill => fill.covers(pixel))
 }
 
 // Returns the color before it's tinted, or none where the background shows.
 pub fn Picture.color_at(self, pixel: Pixel) -> Text? { @fills[try @top_fill(pixel)].color }
+
+// Returns points that are spread over a pixel's square, with no two in one row or column.
+pub fn points_in(pixel: Pixel) -> List<Pixel> {
+  List.filled_by(16, index => pixel + vec2(F64(index) - 7.5, F64(index * 5 % 16) - 7.5) / 16.0)
+}
+
+// Returns how much of a pixel has certain colors. As in a browser, each shape is blended in by how
+// much of the pixel it covers, so two that each cover half leave a quarter of what's beneath.
+pub fn Picture.share_at(self, pixel: Pixel, counts: fn(Str) -> Bool) -> F64 {
+  points = points_in(pixel)
+  var share = 0.0, left = 1.0
+  for fill in reverse @fills {
+    taken = left * F64(points.count(point => fill.covers(point))) / F64(points.size)
+    if taken > 0.0 and counts(fill.color) { share += taken }
+    left -= taken
+    if left == 0.0 { break }
+  }
+
+  share
+}
 
 pub fn Picture.tint_at(self, pixel: Pixel) -> Tint {
   var tint = Tint {}
@@ -261,6 +285,15 @@ test "later shapes cover earlier ones, wherever their groups put them" {
   expect [9.0, 11.0, 15.0, 17.0].map(x => picture.color_at(vec2(x, 1.0)) else "nothing")
     == ["red", "blue", "red", "nothing"]
   expect picture.labels == [Label { text: "a", at: vec2(1.0, 2.0), left: 1.0, right: 10.5 }]
+}
+
+test "what's beneath shows between two shapes that only meet" {
+  picture = open(
+    `<circle r="9" fill="red"/><path fill="blue" d="M0,-5L5,0L0,5Z"/>`
+      + `<path fill="blue" d="M0,-5L-5,0L0,5Z"/>`
+  )
+  expect [0.0, 1.0, 7.0].map(x => picture.share_at(vec2(x, 0.0), color => color == "red"))
+    == [0.25, 0.0, 1.0]
 }
 
 test "a gradient tints what's below it, and not what's painted later" {
