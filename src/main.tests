@@ -988,6 +988,7 @@ fn expect_true_views(plan: Plan, rows: Size) {
       expect picture.size.x >= 860.0 and picture.size.y >= 920.0
       expect picture.lines().has(side.caption)
       expect (side, view_model.wrong_pixels(picture, sight, plan, laps, rows)) == (side, [])
+      expect (side, view_model.leaks(picture, sight, plan, laps, rows * 4)) == (side, [])
     }
   })
 }
@@ -1096,6 +1097,7 @@ fn expect_true_layers(plan: Plan, rows: Size) {
       sight = Sight { eye: Side.tilted.eye(plan.division), middle, radius: 176.0 }
       stitched = laps[..changes[change].1]
       expect (frame, view_model.wrong_pixels(picture, sight, plan, stitched, rows)) == (frame, [])
+      expect (frame, view_model.leaks(picture, sight, plan, stitched, rows * 4)) == (frame, [])
     }
   })
 }

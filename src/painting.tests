@@ -2,11 +2,11 @@ import random
 import vectors { vec2 }
 import ./division { Division }
 import ./maker { Lap }
-import ./plans { Plan }
+import ./plans { BandPlan, Plan }
 import ./samples { stitched }
 import ./sphere { Vector }
 import ./stack_model { BandChoice }
-import ./view_model
+import ./view_model { Sight }
 import ./viewer { Picture, Pixel }
 
 fn picture_from_the_x_axis(ball: Temari) -> Picture {
@@ -58,6 +58,23 @@ test "the SVG shows the color of the thread that a needle would leave on top" (
   }
 
   expect_the_needles_color(stack_model.plan_of(division, choices), pixels)
+}
+
+test "a thread that's stitched between two rounds doesn't show where both cover it" {
+  set_time_limit(120s)
+  top = BandPlan { motif: :pole_to_four, start: 9000, rounds: 3 }
+  low = BandPlan { motif: :pole_to_six, start: 9000, rounds: 3, is_together: true }
+  bands: List<BandPlan> = each(
+    [top, BandPlan { ..low, under: [0] }],
+    [top, BandPlan { ..low, weave: [0] }],
+    // Here it's only beneath the top band because that lies along another.
+    [BandPlan { ..top, rounds: 2 }, top, BandPlan { ..low, under: [0] }],
+  )
+
+  plan = Plan { division: :c8, bands }
+  sight = Sight { eye: Vector { x: 1.0, y: 0.0, z: 0.0 }, middle: vec2(0.0, 0.0), radius: 400.0 }
+  picture = picture_from_the_x_axis(stitched(plan.file()))
+  expect view_model.leaks(picture, sight, plan, maker.stitch(plan), 3000) == []
 }
 
 test "the seam between two pieces of one thread is only a hairline" {

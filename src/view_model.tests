@@ -48,15 +48,19 @@ fn Sight.east(self) -> Vector {
   Vector { x: -longitude.sin(), y: longitude.cos(), z: 0.0 }
 }
 
+fn has_hue(shown: Color, dye: Color) -> Bool {
+  (seen, plain) = (shown.to_oklab(), dye.to_oklab())
+  vec2(seen.1 - plain.1, seen.2 - plain.2).length() <= 0.01
+}
+
 // Whether `shown` is right for a thread of this dye, `across` of the way from one edge to the
 // other. Its edges have to be dark, since only that shows which of two threads of one color is on
 // top.
 fn is_thread(shown: Color, dye: Color, across: F64) -> Bool {
-  (seen, plain) = (shown.to_oklab(), dye.to_oklab())
-  if vec2(seen.1 - plain.1, seen.2 - plain.2).length() > 0.01 { return false }
+  if not has_hue(shown, dye) { return false }
 
   from_edge = min(across, 1.0 - across)
-  darkening = plain.0 - seen.0
+  darkening = dye.to_oklab().0 - shown.to_oklab().0
   if from_edge < 0.1 { return 0.05 < darkening < 0.2 }
   if 0.2 < from_edge < 0.3 { return shown == dye }
   -0.1 < darkening < if from_edge <= 0.2 { 0.2 } else { 0.01 }
@@ -141,4 +145,16 @@ pub fn seams(sight: Sight, plan: Plan, laps: [Lap], tries: Size) -> List<Seam> {
   }
 
   found
+}
+
+// Returns the pixels between two rounds that have any color but a shade of one of those two.
+pub fn leaks(picture: Picture, sight: Sight, plan: Plan, laps: [Lap], tries: Size) -> List<Pixel> {
+  seams(sight, plan, laps, tries).filter_map(seam => {
+    own = picture.share_at(seam.pixel, name => {
+      color = colors.parse(name) else panic("a fill has a color")
+      has_hue(color, seam.inner.dye()) or has_hue(color, seam.outer.dye())
+    })
+
+    if 1.0 - own < hairline_share { none } else { seam.pixel }
+  })
 }
