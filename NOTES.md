@@ -54,8 +54,11 @@
   layers.svg looks from where tilted.svg does.
 - A thread is drawn with dark edges and a lighter middle, even if it's black, so that you can see
   which of two of one color is on top.
+- Where a band is on top, nothing beneath it shows between its neighboring rounds. Only where rounds
+  are about a pixel wide or less, as at the ball's rim, can a viewer still blend in a trace of it.
 - Coordinates are rounded to a hundredth of a pixel, and an edge follows its arc to within a tenth.
-  That can leave a hairline seam in a thread that's cut by an underpass.
+  That can leave a hairline seam in a thread that's cut by an underpass. Where the cut meets the next
+  round at a shallow angle, the hairline can run on a little way between the two.
 - layers.svg has a frame for each change of color or band. If that makes more than eight, it shows
   eight that are evenly spread, from the bare guides to the finished ball.
 - A picture widens to hold a long name. The room is estimated, since the viewer chooses the font.

@@ -3,17 +3,8 @@ import ./crossing_model
 import ./division { Division }
 import ./maker
 import ./plans { BandPlan, Plan }
-import ./samples { Limit, Motif, c8, stitched }
+import ./samples { Limit, Motif, c8, contains, stitched }
 import ./stack_model { BandChoice }
-
-fn contains(part: Patch, spot: Vector) -> Bool {
-  for index, from in part.corners {
-    to = part.corners[(index + 1) % part.corners.size]
-    if sphere.distance(from, to) > 1e-12 and from.cross(to).dot(spot) < 0.0 { return false }
-  }
-
-  true
-}
 
 test "the last piece at any spot is of the thread that a needle would leave on top" (
   division: Division,

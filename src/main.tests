@@ -1010,6 +1010,27 @@ test "every saved view of any ball shows the thread that's on top" (
   expect_true_views(stack_model.plan_of(division, choices), 12)
 }
 
+test "nothing shows between the rounds of a band that takes turns along another" with scenarios {
+  first = BandPlan { motif: :diamond, rounds: 1 }
+  second = BandPlan { ..first, has_border: true }
+  bands: List<BandPlan> = [first, second, BandPlan { ..second, is_together: true }]
+  expect_true_views(Plan { division: :c8, bands }, 12)
+}
+
+test "nothing shows where each of two bands comes out from under the other" with scenarios {
+  first = BandPlan { motif: :diamond, limit: :pole, start: 4000, rounds: 2 }
+  second = BandPlan {
+    ..first,
+    motif: :six_to_four,
+    start: 18_000,
+    is_together: true,
+    weave: [0, 1],
+  }
+
+  third = BandPlan { motif: :pole_to_four, limit: :pole, rounds: 1, has_border: true }
+  expect_true_views(Plan { division: :c8, bands: [first, second, third] }, 12)
+}
+
 fn navy_and_white(request: Str) -> Text {
   "{small_c8}{squares("a")}start 30mm\nlimit 8-way\nrounds 20\ncolors navy*3 white*3\n{request}"
 }

@@ -2,7 +2,7 @@
 import colors { Color }
 import markup
 import ./camera { Camera }
-import ./layering { Piece }
+import ./lining { Layer }
 import ./patch { Patch }
 import ./temari { Ring, Temari }
 
@@ -32,10 +32,10 @@ pub const definitions: Html = """
   </defs>
   """
 
-// Paints each ring's exposed pieces in stitching order, so that later ones lie over earlier ones.
-pub fn paint(ball: Temari, exposed: [List<Piece>], lens: Camera) -> Html {
+// Paints each ring's layer in stitching order, so that later ones lie over earlier ones.
+pub fn paint(ball: Temari, layers: [Layer], lens: Camera) -> Html {
   var threads = List<Html>()
-  for index, pieces in exposed { threads.append(paint_ring(ball.rings[index], pieces, lens)) }
+  for index, layer in layers { threads.append(paint_ring(ball.rings[index], layer, lens)) }
   """
     <ellipse cx="20" cy="{camera.radius}" rx="320" ry="42" fill="url(#shadow)"/>
     <circle r="{camera.radius}" fill="{hex(ball.pattern.wrap.color)}"/>
@@ -54,9 +54,15 @@ fn paint_guides(ball: Temari, lens: Camera) -> List<Html> {
   })
 }
 
-fn paint_ring(ring: Ring, pieces: [Piece], lens: Camera) -> List<Html> {
-  Strip.all.flat_map(strip => {
-    fill(pieces.filter_map(piece => strip.part_of(piece, ring)), strip.tint(ring.dye.color), lens)
+fn paint_ring(ring: Ring, layer: Layer, lens: Camera) -> List<Html> {
+  beneath = fill(layer.flat_map(side => copy side.lining), Strip.edge.tint(ring.dye.color), lens)
+  beneath + Strip.all.flat_map(strip => {
+    var patches = List<Patch>()
+    for index, side in layer {
+      patches.append(side.pieces.filter_map(piece => strip.part_of(piece, ring, index)))
+    }
+
+    fill(patches, strip.tint(ring.dye.color), lens)
   })
 }
 
@@ -67,9 +73,9 @@ fn fill(patches: [Patch], color: Color, lens: Camera) -> List<Html> {
   ["<path fill=\"{hex(color)}\" d=\"{path}\"/>\n"]
 }
 
-fn Strip.part_of(self, piece: Piece, ring: Ring) -> Patch? {
-  outside_inner_edge = try piece.patch.clip(-ring.outline.pole(piece.side, ring.apothem(@from)))
-  outside_inner_edge.clip(ring.outline.pole(piece.side, ring.apothem(@to)))
+fn Strip.part_of(self, piece: Patch, ring: Ring, side: Size) -> Patch? {
+  outside_inner_edge = try piece.clip(-ring.outline.pole(side, ring.apothem(@from)))
+  outside_inner_edge.clip(ring.outline.pole(side, ring.apothem(@to)))
 }
 
 fn Strip.tint(self, color: Color) -> Color {

@@ -1,6 +1,7 @@
 import random
 import vectors { vec2 }
 import ./division { Division }
+import ./layering
 import ./maker { Lap }
 import ./plans { BandPlan, Plan }
 import ./samples { stitched }
@@ -11,7 +12,8 @@ import ./viewer { Picture, Pixel }
 
 fn picture_from_the_x_axis(ball: Temari) -> Picture {
   lens = Camera.above(Vector { x: 1.0, y: 0.0, z: 0.0 })
-  viewer.open(definitions.xml() + paint(ball, layering.exposed_pieces(ball), lens).xml())
+  layers = lining.layers_of(ball, layering.exposed_pieces(ball))
+  viewer.open(definitions.xml() + paint(ball, layers, lens).xml())
 }
 
 // The camera is on the x axis.
@@ -67,6 +69,7 @@ test "a thread that's stitched between two rounds doesn't show where both cover 
   bands: List<BandPlan> = each(
     [top, BandPlan { ..low, under: [0] }],
     [top, BandPlan { ..low, weave: [0] }],
+    [top, BandPlan { ..top, is_together: true }],
     // Here it's only beneath the top band because that lies along another.
     [BandPlan { ..top, rounds: 2 }, top, BandPlan { ..low, under: [0] }],
   )

@@ -30,6 +30,32 @@ fn Patch.is_outside(self, pole: Vector) -> Bool {
 // may be false for a near miss.
 pub fn Patch.is_clear_of(self, bounds: [Vector]) -> Bool { bounds.any(pole => @is_outside(pole)) }
 
+// Two corners that are nearer than this differ only by rounding error, and give an edge no
+// direction.
+const shortest_edge = 1e-13
+
+// Returns the inward pole of each edge that isn't along the great circle. The corners have to run
+// counterclockwise.
+pub fn Patch.bounds_except(self, circle: Vector) -> List<Vector> {
+  var bounds = List<Vector>()
+  for index, from in @corners {
+    to = @corners[(index + 1) % @corners.size]
+    if sphere.is_on_circle(from, circle) and sphere.is_on_circle(to, circle) { continue }
+    if (to - from).length() > shortest_edge { bounds.push(sphere.unit(from.cross(to - from))) }
+  }
+
+  bounds
+}
+
+// Returns the part that's in the region where the hemispheres around `bounds` overlap.
+pub fn Patch.within(self, bounds: [Vector]) -> Patch? {
+  if @is_clear_of(bounds) { return none }
+
+  var inside = copy self
+  for pole in bounds { inside = try inside.clip(pole) }
+  inside
+}
+
 // Cuts out the region where the hemispheres around `bounds` overlap, and returns what's left.
 pub fn Patch.without(self, bounds: [Vector]) -> List<Patch> {
   if @is_clear_of(bounds) { return [self] }

@@ -1,6 +1,8 @@
 // Patterns and helpers that several modules' tests share.
 import ./division { Division }
+import ./patch { Patch }
 import ./pattern_file
+import ./sphere { Vector }
 import ./temari { Temari }
 
 // Stitches a pattern whose lines are separated by semicolons.
@@ -13,6 +15,15 @@ pub fn cells(table_text: Str) -> List<List<Text>> {
   table_text.lines().map(row => {
     row.split_text("  ").filter(cell => not cell.is_empty()).map(cell => Text(cell.trim()))
   })
+}
+
+pub fn contains(part: Patch, spot: Vector) -> Bool {
+  for index, from in part.corners {
+    to = part.corners[(index + 1) % part.corners.size]
+    if sphere.distance(from, to) > 1e-12 and from.cross(to).dot(spot) < 0.0 { return false }
+  }
+
+  true
 }
 
 // On this ball, a millimeter is a degree.

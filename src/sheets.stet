@@ -4,6 +4,7 @@ import unicode
 import ./camera { Camera }
 import ./division { Kind }
 import ./layering { Piece }
+import ./lining { Layer }
 import ./painting
 import ./report
 import ./sphere { Vector }
@@ -20,8 +21,9 @@ table View | file_name: Str | caption: Str {
 
 pub fn all(ball: Temari) -> List<Sheet> {
   exposed = layering.exposed_pieces(ball)
+  finished = lining.layers_of(ball, exposed)
   views = View.all.map(view => {
-    Sheet { file_name: view.file_name, svg: view_sheet(ball, exposed, view).xml() }
+    Sheet { file_name: view.file_name, svg: view_sheet(ball, finished, view).xml() }
   })
 
   views + [Sheet { file_name: "layers.svg", svg: layers_sheet(ball, exposed).xml() }]
@@ -47,7 +49,7 @@ const line_height = 30
 // The viewer chooses the font, so this is a generous estimate.
 fn text_width(text: Str) -> Int { 13 * unicode.display_width(text) }
 
-fn view_sheet(ball: Temari, exposed: [List<Piece>], view: View) -> Html {
+fn view_sheet(ball: Temari, layers: [Layer], view: View) -> Html {
   width = legend_width(ball)
   lines = legend(ball, width)
   var placed = List<Html>()
@@ -57,7 +59,7 @@ fn view_sheet(ball: Temari, exposed: [List<Piece>], view: View) -> Html {
 
   content: Html = """
     <text x="50" y="88" fill="#766c60">{view.caption}</text>
-    <g transform="translate(460 520)">{painting.paint(ball, exposed, view.camera(ball))}</g>
+    <g transform="translate(460 520)">{painting.paint(ball, layers, view.camera(ball))}</g>
     {placed}
     """
   document(ball, 970 + width, max(980, 200 + lines.size * line_height), content)
@@ -131,9 +133,10 @@ fn layers_sheet(ball: Temari, exposed: [List<Piece>]) -> Html {
   for index, ring_count in ring_counts {
     x = 30 + frame_width / 2 + index % frame_columns * frame_width
     y = 300 + index / frame_columns * frame_height
+    layers = lining.layers_of(ball, exposed[..ring_count])
     frames.push("""
       <g transform="translate({x} {y})">
-      <g transform="scale(0.44)">{painting.paint(ball, exposed[..ring_count], lens)}</g>
+      <g transform="scale(0.44)">{painting.paint(ball, layers, lens)}</g>
       <text y="222" text-anchor="middle">{frame_caption(ball, ring_count)}</text>
       </g>
       """)
