@@ -16,11 +16,8 @@ pub data Thread { lap: Size, band: Size, from: Vector, to: Vector, across: F64 }
 pub fn stack_at(plan: Plan, laps: [Lap], spot: Vector) -> List<Thread> {
   var stack = List<Thread>()
   for index, lap in laps {
-    (side, apothem) = lap.polygon.locate(spot)
-    if not (lap.inner <= apothem < lap.outer) { continue }
-    (from, to) = lap.middle(side)
-    across = (apothem - lap.inner) / (lap.outer - lap.inner)
-    thread = Thread { lap: index, band: lap.band, from, to, across }
+    if not (lap.inner <= lap.polygon.locate(spot).1 < lap.outer) { continue }
+    thread = thread_at(laps, index, spot)
     depth = stack.find_where(earlier => {
       is_asked_under(plan, thread.band, earlier.band, is_going_in(thread, earlier))
     })
@@ -33,6 +30,23 @@ pub fn stack_at(plan: Plan, laps: [Lap], spot: Vector) -> List<Thread> {
 
 pub fn top_thread(plan: Plan, laps: [Lap], spot: Vector) -> Thread? {
   stack_at(plan, laps, spot).last()
+}
+
+// Whether an underpass would cut a lap at this spot, which may be just beside it.
+pub fn is_at_an_underpass(plan: Plan, laps: [Lap], index: Size, spot: Vector) -> Bool {
+  thread = thread_at(laps, index, spot)
+  stack_at(plan, laps[..index], spot).any(earlier => {
+    is_own = earlier.band == thread.band and laps[earlier.lap].polygon == laps[index].polygon
+    not is_own and is_asked_under(plan, thread.band, earlier.band, is_going_in(thread, earlier))
+  })
+}
+
+fn thread_at(laps: [Lap], index: Size, spot: Vector) -> Thread {
+  lap = laps[index]
+  (side, apothem) = lap.polygon.locate(spot)
+  (from, to) = lap.middle(side)
+  across = (apothem - lap.inner) / (lap.outer - lap.inner)
+  Thread { lap: index, band: lap.band, from, to, across }
 }
 
 fn is_going_in(thread: Thread, earlier: Thread) -> Bool {

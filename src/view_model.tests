@@ -118,7 +118,8 @@ pub data Seam { pixel: Pixel, inner: Lap, outer: Lap }
 // The hairline where an underpass cuts a thread may cross a seam, and show this much of a pixel.
 pub const hairline_share = 0.05
 
-// Tries random spots between rounds. It keeps away from the rim, where a pixel spans whole threads.
+// Tries random spots between rounds. It keeps away from the rim, where a pixel spans whole
+// threads, and from the hairline along the edge of a thread that either round passes under.
 pub fn seams(sight: Sight, plan: Plan, laps: [Lap], tries: Size) -> List<Seam> {
   var rng = random.new(1), found = List<Seam>()
   if laps.is_empty() { return found }
@@ -135,16 +136,30 @@ pub fn seams(sight: Sight, plan: Plan, laps: [Lap], tries: Size) -> List<Seam> {
     }) else continue
 
     pixel = sight.pixel_at(spot)
+
+    // The tip of a corner may be on top of the inner round, and fall between the points below.
+    if laps[inner + 1..outer].any(other => sight.has_corner_in(pixel, other)) { continue }
+
     is_on_top = viewer.points_in(pixel).all(point => [1.0, 2.0].all(spread => {
       beside = sight.spot_at(pixel.mix(point, spread)) else panic("the spot is far from the rim")
       top = stack_model.top_thread(plan, laps, beside)?.lap
-      top == inner or top == outer
+      is_cut = [inner, outer].any(at => stack_model.is_at_an_underpass(plan, laps, at, beside))
+      (top == inner or top == outer) and not is_cut
     }))
 
     if is_on_top { found.push(Seam { pixel, inner: laps[inner], outer: lap }) }
   }
 
   found
+}
+
+fn Sight.has_corner_in(self, pixel: Pixel, lap: Lap) -> Bool {
+  for side in 0..lap.polygon.corners.size {
+    (corner, _) = lap.polygon.side(side, lap.outer)
+    if corner.dot(@eye) > 0.0 and (@pixel_at(corner) - pixel).length() < 1.0 { return true }
+  }
+
+  false
 }
 
 // Returns the pixels between two rounds that have any color but a shade of one of those two.
