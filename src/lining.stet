@@ -13,8 +13,8 @@ import ./temari { Ring, Temari }
 pub type Layer = List<Side>
 
 // The lining that a side shares with the next round is painted first, and then its pieces.
-// `footprint` is the whole side, before any underpass cut it.
-pub data Side { footprint: Patch, lining: List<Patch> = [], pieces: List<Patch> = [] }
+// `whole` is the side, before any underpass cut it.
+pub data Side { whole: Strand, lining: List<Patch> = [], pieces: List<Patch> = [] }
 
 // `exposed` has the pieces of each ring that's been stitched so far.
 pub fn layers_of(ball: Temari, exposed: [List<Piece>]) -> List<Layer> {
@@ -26,9 +26,9 @@ pub fn layers_of(ball: Temari, exposed: [List<Piece>]) -> List<Layer> {
     lining = seam.lining(layers)
     for edit layer in layers[seam.inner + 1..seam.outer] {
       for edit side in layer {
-        if not seam.has_just_outside(side) { continue }
-        seam.cut_back(edit side.lining, lining)
-        seam.cut_back(edit side.pieces, lining)
+        if not seam.is_bordered_by(side) { continue }
+        seam.cut_back(side.whole, edit side.lining, lining)
+        seam.cut_back(side.whole, edit side.pieces, lining)
       }
     }
 
@@ -39,7 +39,7 @@ pub fn layers_of(ball: Temari, exposed: [List<Piece>]) -> List<Layer> {
 }
 
 fn unlined(ring: Ring, pieces: [Piece]) -> Layer {
-  var sides = strand.strands_of(ring).map(thread => Side { footprint: thread.footprint })
+  var sides = strand.strands_of(ring).map(whole => Side { whole })
   for piece in pieces { sides[piece.side].pieces.push(piece.patch) }
   sides
 }
@@ -76,27 +76,32 @@ fn Seam.lining(self, layers: [Layer]) -> List<Patch> {
     .flat_map(stretch => outer_regions.filter_map(region => stretch.within(region)))
 }
 
-// A thread that's stitched between the two rings is painted over their lining. If it comes out
-// from under the inner one, or lies along the outer, its edge would show at the seam. So this cuts
-// it back to the middle of the outer ring, wherever that covers it.
-fn Seam.cut_back(self, edit patches: List<Patch>, lining: [Patch]) {
+// A thread that's stitched between the two rings is painted over their lining. If it comes out from
+// under the inner one, or runs alongside, its edge would show at the seam. So this cuts it back to
+// the middle of the outer ring, wherever that covers it.
+fn Seam.cut_back(self, thread: Strand, edit parts: List<Patch>, lining: [Patch]) {
   for covered in lining {
-    // The span's outer edge comes first, so that what's beyond it stays in one piece.
-    bounds = [@span.bounds[0]] + covered.bounds_except(@pole)
-    for index in reverse 0..patches.size {
-      if @is_just_outside(patches[index]) {
-        patches.append(patches.swap_remove(index).without(bounds))
+    // The long edges come first, so that what's beyond each stays in one piece.
+    bounds = [@span.bounds[0], -@pole] + covered.bounds_except(@pole)
+    for index in reverse 0..parts.size {
+      if @would_show(thread, parts[index]) and not parts[index].is_clear_of(bounds) {
+        parts.append(parts.swap_remove(index).without(bounds))
       }
     }
   }
 }
 
-fn Seam.has_just_outside(self, side: Side) -> Bool {
+fn Seam.is_bordered_by(self, side: Side) -> Bool {
   // A woven side may have dozens of pieces, which this saves trying.
-  if side.pieces.size > 1 and side.footprint.is_clear_of(@span.bounds) { return false }
-  side.pieces.any(part => @is_just_outside(part))
+  if side.pieces.size > 1 and side.whole.footprint.is_clear_of(@span.bounds) { return false }
+  side.pieces.any(part => @would_show(side.whole, part))
 }
 
-fn Seam.is_just_outside(self, part: Patch) -> Bool {
-  part.is_clear_of([@pole]) and not part.is_clear_of(@span.bounds)
+// This is the cosine of 10 degrees. An edge that crosses a seam more steeply is clear of it within
+// three pixels, and only looks like the tip of what's on top of the inner ring.
+const alongside = 0.985
+
+fn Seam.would_show(self, thread: Strand, part: Patch) -> Bool {
+  (part.is_clear_of([@pole]) or thread.pole.dot(@pole).abs() > alongside)
+    and not part.is_clear_of(@span.bounds)
 }

@@ -70,6 +70,11 @@ test "a thread that's stitched between two rounds doesn't show where both cover 
     [top, BandPlan { ..low, under: [0] }],
     [top, BandPlan { ..low, weave: [0] }],
     [top, BandPlan { ..top, is_together: true }],
+    // These cross at a shallow angle.
+    [
+      BandPlan { motif: :square, limit: :pole, rounds: 3 },
+      BandPlan { ..low, motif: :six_to_four, limit: :pole, start: 15_000, rounds: 2 },
+    ],
     // Here it's only beneath the top band because that lies along another.
     [BandPlan { ..top, rounds: 2 }, top, BandPlan { ..low, under: [0] }],
   )
