@@ -13,8 +13,13 @@ import ./temari { Ring, Temari }
 pub type Layer = List<Side>
 
 // The lining that a side shares with the next round is painted first, and then its pieces.
-// `whole` is the side, before any underpass cut it.
-pub data Side { whole: Strand, lining: List<Patch> = [], pieces: List<Patch> = [] }
+// `whole` is the side, before anything cut it.
+pub data Side {
+  whole: Strand,
+  is_cut: Bool = false,
+  lining: List<Patch> = [],
+  pieces: List<Patch> = [],
+}
 
 // `exposed` has the pieces of each ring that's been stitched so far.
 pub fn layers_of(ball: Temari, exposed: [List<Piece>]) -> List<Layer> {
@@ -29,6 +34,7 @@ pub fn layers_of(ball: Temari, exposed: [List<Piece>]) -> List<Layer> {
         if not seam.is_bordered_by(side) { continue }
         seam.cut_back(side.whole, edit side.lining, lining)
         seam.cut_back(side.whole, edit side.pieces, lining)
+        side.is_cut = true
       }
     }
 
@@ -41,13 +47,14 @@ pub fn layers_of(ball: Temari, exposed: [List<Piece>]) -> List<Layer> {
 fn unlined(ring: Ring, pieces: [Piece]) -> Layer {
   var sides = strand.strands_of(ring).map(whole => Side { whole })
   for piece in pieces { sides[piece.side].pieces.push(piece.patch) }
+  for edit side in sides { side.is_cut = side.pieces != [side.whole.footprint] }
   sides
 }
 
 // Where one side of a ring meets the next round. `inner` and `outer` are the positions of the two
 // rings, and `pole` is that of the line between them. `span` reaches from one's middle to the
 // other's, which keeps it away from the band's outline.
-data Seam { inner: Size, outer: Size, side: Size, pole: Vector, span: Strand }
+data Seam { inner: Size, outer: Size, side: Size, pole: Vector, span: Strand, width: F64 }
 
 fn seams_of(rings: [Ring]) -> List<Seam> {
   var seams = List<Seam>(), latest = Map<(Size, Size), Size>()
@@ -57,7 +64,8 @@ fn seams_of(rings: [Ring]) -> List<Seam> {
       ring = rings[inner]
       across = Ring { ..ring, inner: ring.apothem(0.5), outer: next.apothem(0.5) }
       for side, span in strand.strands_of(across) {
-        seams.push(Seam { inner, outer, side, pole: ring.outline.pole(side, ring.outer), span })
+        pole = ring.outline.pole(side, ring.outer)
+        seams.push(Seam { inner, outer, side, pole, span, width: across.outer - across.inner })
       }
     }
 
@@ -77,31 +85,41 @@ fn Seam.lining(self, layers: [Layer]) -> List<Patch> {
 }
 
 // A thread that's stitched between the two rings is painted over their lining. If it comes out from
-// under the inner one, or runs alongside, its edge would show at the seam. So this cuts it back to
-// the middle of the outer ring, wherever that covers it.
-fn Seam.cut_back(self, thread: Strand, edit parts: List<Patch>, lining: [Patch]) {
-  for covered in lining {
-    // The long edges come first, so that what's beyond each stays in one piece.
-    bounds = [@span.bounds[0], -@pole] + covered.bounds_except(@pole)
-    for index in reverse 0..parts.size {
-      if @would_show(thread, parts[index]) and not parts[index].is_clear_of(bounds) {
-        parts.append(parts.swap_remove(index).without(bounds))
-      }
-    }
-  }
-}
-
-fn Seam.is_bordered_by(self, side: Side) -> Bool {
-  // A woven side may have dozens of pieces, which this saves trying.
-  if side.pieces.size > 1 and side.whole.footprint.is_clear_of(@span.bounds) { return false }
-  side.pieces.any(part => @would_show(side.whole, part))
-}
-
-// This is the cosine of 10 degrees. An edge that crosses a seam more steeply is clear of it within
-// three pixels, and only looks like the tip of what's on top of the inner ring.
-const alongside = 0.985
-
+// under the inner one, or runs alongside, its edge would show at the seam.
 fn Seam.would_show(self, thread: Strand, part: Patch) -> Bool {
-  (part.is_clear_of([@pole]) or thread.pole.dot(@pole).abs() > alongside)
-    and not part.is_clear_of(@span.bounds)
+  inside = part.within(@span.bounds) else return false
+  inside.is_clear_of([@pole]) or @is_alongside(thread)
+}
+
+// That's within 10 degrees. An edge that crosses more steeply is clear of the seam in three pixels,
+// and only looks like the tip of what's on top of the inner ring.
+fn Seam.is_alongside(self, thread: Strand) -> Bool { thread.pole.dot(@pole).abs() > 0.985 }
+
+// This is asked millions of times, so it first rules out the threads that plainly cross or miss.
+fn Seam.is_bordered_by(self, side: Side) -> Bool {
+  (side.is_cut or @is_alongside(side.whole) or @may_meet_at_an_end(side.whole))
+    and not side.whole.footprint.is_clear_of(@span.bounds)
+    and side.pieces.any(part => @would_show(side.whole, part))
+}
+
+fn Seam.may_meet_at_an_end(self, thread: Strand) -> Bool {
+  to_seam = min(thread.from.dot(@pole).abs(), thread.to.dot(@pole).abs())
+  to_thread = min(@span.from.dot(thread.pole).abs(), @span.to.dot(thread.pole).abs())
+  min(to_seam, to_thread) < 2.0 * @width
+}
+
+// Cuts what would show back to the middle of the outer ring, wherever that covers it.
+fn Seam.cut_back(self, thread: Strand, edit parts: List<Patch>, lining: [Patch]) {
+  for index in reverse 0..parts.size {
+    if not @would_show(thread, parts[index]) { continue }
+
+    var left: List<Patch> = [parts.swap_remove(index)]
+    for covered in lining {
+      // The long edges come first, so that what's beyond each stays in one piece.
+      bounds = [@span.bounds[0], -@pole] + covered.bounds_except(@pole)
+      left = left.flat_map(part => part.without(bounds))
+    }
+
+    parts.append(left)
+  }
 }

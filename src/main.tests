@@ -1031,6 +1031,24 @@ test "nothing shows where each of two bands comes out from under the other" with
   expect_true_views(Plan { division: :c8, bands: [first, second, third] }, 12)
 }
 
+test "a thread that passes under a round's corner doesn't show through the next round"
+    with scenarios {
+  octagons = BandPlan { motif: :pole, start: 13_000, rounds: 3 }
+  beneath = BandPlan {
+    motif: :pole_to_six,
+    start: 17_000,
+    rounds: 2,
+    is_together: true,
+    under: [0],
+  }
+
+  plan = Plan { division: :c8, bands: [octagons, beneath] }
+  sight = Sight { eye: Side.tilted.eye(:c8), middle: vec2(460.0, 520.0), radius: 400.0 }
+  after_stitching(plan, _ => {
+    expect view_model.leaks(saved_picture("tilted"), sight, plan, maker.stitch(plan), 10_000) == []
+  })
+}
+
 fn navy_and_white(request: Str) -> Text {
   "{small_c8}{squares("a")}start 30mm\nlimit 8-way\nrounds 20\ncolors navy*3 white*3\n{request}"
 }
