@@ -56,6 +56,7 @@
   which of two of one color is on top.
 - Where a band is on top, nothing beneath it shows between its neighboring rounds. Only where rounds
   are about a pixel wide or less, as at the ball's rim, can a viewer still blend in a trace of it.
+  And the point of a thread that lies over one round and under the next may blur by a pixel or two.
 - Coordinates are rounded to a hundredth of a pixel, and an edge follows its arc to within a tenth.
   That can leave a hairline seam in a thread that's cut by an underpass. Where the cut meets the next
   round at a shallow angle, the hairline can run on a little way between the two.

@@ -91,9 +91,9 @@ fn Seam.would_show(self, thread: Strand, part: Patch) -> Bool {
   inside.is_clear_of([@pole]) or @is_alongside(thread)
 }
 
-// That's within 10 degrees. An edge that crosses more steeply is clear of the seam in three pixels,
-// and only looks like the tip of what's on top of the inner ring.
-fn Seam.is_alongside(self, thread: Strand) -> Bool { thread.pole.dot(@pole).abs() > 0.985 }
+// That's within 20 degrees. An edge that crosses more steeply is clear of the seam in a pixel or
+// two, and only looks like the tip of what's on top of the inner ring.
+fn Seam.is_alongside(self, thread: Strand) -> Bool { thread.pole.dot(@pole).abs() > 0.94 }
 
 // This is asked millions of times, so it first rules out the threads that plainly cross or miss.
 fn Seam.is_bordered_by(self, side: Side) -> Bool {

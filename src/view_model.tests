@@ -140,6 +140,17 @@ pub fn seams(sight: Sight, plan: Plan, laps: [Lap], tries: Size) -> List<Seam> {
     // The tip of a corner may be on top of the inner round, and fall between the points below.
     if laps[inner + 1..outer].any(other => sight.has_corner_in(pixel, other)) { continue }
 
+    // So may a thread that crosses it, and whose point is blurred as it goes under the outer round.
+    is_at_a_wedge = [-3.0, -1.5, 1.5, 3.0].any(pixels => {
+      inward = sphere.unit(from.cross(to))
+      along = inward.cross(spot)
+      step = along * (pixels / (sight.pixel_at(along) - sight.middle).length())
+      top = stack_model.top_thread(plan, laps, sphere.unit(spot + step + inward * 1e-6))
+      top is some(thread) and inner < thread.lap < outer
+    })
+
+    if is_at_a_wedge { continue }
+
     is_on_top = viewer.points_in(pixel).all(point => [1.0, 2.0].all(spread => {
       beside = sight.spot_at(pixel.mix(point, spread)) else panic("the spot is far from the rim")
       top = stack_model.top_thread(plan, laps, beside)?.lap
