@@ -110,8 +110,8 @@ added up over the bands. More is a mistake in the pattern, and nothing is saved.
 a slip in `thread` or `circumference`.
 
 An ordinary ball takes under a second, or a few if it's densely woven. The time grows with the square
-of the number of rounds, so a densely woven ball of 10000 polygons can take half a minute, or longer
-if it has dozens of bands.
+of the number of rounds, so a densely woven ball of 10000 polygons can take a minute or so. Dozens of
+woven bands can take minutes, even well under that limit, and nothing is printed meanwhile.
 
 ## The worksheet
 
