@@ -1,9 +1,5 @@
 # Notes
 
-## Open questions
-- What should a band with a border do if it has room for just one round? It gets the border alone,
-  since rule 3 says to use the room and rule 12 that the border is last. It could be refused instead.
-
 ## Rules that must always hold
 1. Every matching center is found, and is stitched exactly once in each round.
 2. Later thread lies over earlier thread, unless I asked for an underpass.
@@ -33,8 +29,7 @@
 - A pattern with too many polygons and another mistake is refused for the other mistake, unless that's
   a round that needs more than the needleful, which comes last of all.
 - A mistake in the pattern, even a short needleful, is told before any trouble with the folder.
-- Within a round, centers are stitched from north to south, and then eastward. Each polygon is
-  stitched counterclockwise, which decides the hand of a weave.
+- Each polygon is stitched counterclockwise, which decides the hand of a weave.
 - If two kinds of guide point would stop a band at the same distance, the report names the kind with
   more lines.
 - A side follows a great circle, so a round is a full thread wide where it's nearest the center, and
