@@ -20,8 +20,8 @@ again after a failed save.
 
 ## Patterns
 
-Each line is a keyword and its value, and a line that starts with `#` is a comment. The ball comes
-first, and then the bands, in the order that they're stitched.
+Each line is a keyword and its value, and a line that starts with `#` is a comment, unless it starts
+with a color. The ball comes first, and then the bands, in the order that they're stitched.
 
     circumference 28cm
     division C8
@@ -166,6 +166,8 @@ Proved of the ball:
 - The last round that you're told, such as `3` or `3 of 10`, is the last that's stitched.
 - No ball has more than 10000 polygons. A pattern is refused for its size only if the rounds that its
   bands really get make more than that, and the refusal has their exact count.
+- Two bands are listed as lying along each other just when they have the same `around`, `shape` and
+  `toward`, and their widths overlap. Each pair is listed once, in order, with the exact length.
 
 Proved of the rule for which of two threads is on top:
 - The later thread is on top, unless you asked for `under` or `weave`.
@@ -201,11 +203,15 @@ guide points, polygons, limits and stitching order, and doesn't read the pattern
   color and edges of the thread that's on top. A fault that falls between those pixels, or is less
   than a pixel wide, could be missed. The color is also judged at single pixels, away from the
   threads' edges, and one seam is measured.
+- That a pixel between two rounds has at least 95% of its color from those two, when it's blended as
+  a browser does it. That's tried at random spots of all five pictures, except near the rim, and right
+  beside an underpass or a thread that's on top. No test uses a real browser.
 - That the highlight and the shadow leave the colors showing. How they look isn't tested.
 - The report and the legends: last rounds, limits, gaps, crossings and thread lengths. Crossings
   are also tried for pairs of threads that run exactly through guide points, and so meet at corners,
   and on a third band's edges and corner lines. Overs and unders are compared with the same stack of
   threads as the pictures are.
+- The printed lines on bands that lie along each other, for every two shapes and for generated widths.
 - That thread of any color shows its edges, and that long names fit, by an estimate of their width.
 - The pictures and the numbers are compared on generated patterns of three bands, and on one tangled
   pattern of four, whose bands come with and without borders. The patterns in examples/, a ball of
@@ -213,6 +219,9 @@ guide points, polygons, limits and stitching order, and doesn't read the pattern
 - The worksheet's steps, purchases and refusals, against a maker who keeps a thread at each center:
   for every shape out to every limit, on generated patterns, and on the tangled one. The marking is
   tested by examples. The longest worksheet, of 1666 steps, is run to see that it adds up.
+- That the worksheet's order of centers is the drawn one, from every pair of neighboring pins.
+- That a line of colors is refused, and any other line that starts with `#` is a comment, for
+  generated words on every line of a pattern.
 - Mistakes in a pattern and the exit codes are tested by examples. Saving is tested under simulated
   kills, power cuts and disk failures.
 
