@@ -240,6 +240,39 @@ test "bands of one figure are told if their real widths overlap, and not if they
   })
 }
 
+test "a pattern from a Windows editor may have spaces in its lengths, and a small c"
+    with scenarios {
+  pattern = """
+    circumference 30.5 cm
+    division c10
+
+    band suns
+      shape decagon
+      around 10-way
+      start 20 mm
+      colors orange*2 ivory
+
+    """
+  with_pattern("\u{feff}" + pattern.replace("\n", "\r\n"), () => {
+    stdout = """
+      C10 ball, 305 mm around, in 0.7 mm thread
+
+      Band  Shape        Centers  Last round  Limit       Gap   Thread
+      suns  decagon  12 x 10-way           8  4-way  0.194 mm  13.61 m
+
+      No threads cross.
+
+      Color       Thread
+      goldenrod   4.58 m
+      orange     10.20 m
+      ivory       3.41 m
+      Total      18.18 m
+
+      """
+    expect run_command("pattern out") == CommandResult { stdout }
+  })
+}
+
 test "a mistake in the pattern exits with 1" with scenarios {
   with_pattern(two_bands.replace("1mm", "0mm"), () => {
     expect run_command("pattern out") == refusal(1, "line 3: thread can't be zero")
@@ -354,6 +387,7 @@ test "any other mistake is told before the number of polygons" with scenarios {
 test "a wrong command line or a missing pattern exits with 2" with scenarios {
   with_pattern(two_bands, () => {
     expect run_command("absent out") == refusal(2, "\"absent\": no such file or folder")
+    expect saved_files("out").all(file => file is none)
     expect run_command("").exit_code == 2
     expect run_command("--help").stdout.contains("usage")
   })
@@ -440,11 +474,12 @@ test "whatever fails, each picture is whole, and all are new if the run succeeds
 }
 
 test "a picture never replaces the pattern" with scenarios {
-  with_pattern(two_bands, () => {
-    write_file("layers.svg", two_bands)
+  pattern = each(two_bands, "circumference 36cm\ndivision C8\nthread 1mm\n")
+  with_pattern(pattern, () => {
+    write_file("layers.svg", pattern)
     expect run_command("layers.svg .") == refusal(3, "a picture would replace the pattern")
-    expect read_file("layers.svg") == two_bands
-    expect read_file("north.svg") is none
+    expect read_file("layers.svg") == pattern
+    expect saved_files(".").count(file => file is not none) == 1
   })
 }
 
@@ -570,6 +605,98 @@ test "a worksheet says where eastward begins" with scenarios {
       goldenrod      15   6.00 m
       crimson        12   9.84 m
       Total          27  15.84 m
+
+      """
+    expect run_command("pattern out --worksheet") == CommandResult { stdout }
+  })
+}
+
+test "a ball with no bands has a worksheet of just its guide circles" with scenarios {
+  with_pattern("circumference 32cm\ndivision C10\n", () => {
+    stdout = """
+      C10 ball, 320 mm around, in 0.7 mm thread
+
+      Band  Shape  Centers  Last round  Limit  Gap  Thread
+
+      No threads cross.
+
+      Color      Thread
+      goldenrod  4.80 m
+      Total      4.80 m
+
+      From    To      Distance
+      10-way  10-way   56.4 mm
+      10-way  6-way    33.2 mm
+      10-way  4-way    28.2 mm
+      6-way   4-way    18.6 mm
+
+      Guide circles: 15 x 42 cm of goldenrod
+      Stitch counterclockwise. Take the centers from north to south, and then eastward.
+      Pin two neighboring 10-way points as north and home.
+      Eastward begins at the line from north through home to south. A center on it comes first.
+
+      Step  Band  Round  Color  Cut  To 10-way  To 6-way  To 4-way  Passes
+
+      Color      Pieces  To buy
+      goldenrod      15  6.30 m
+      Total          15  6.30 m
+
+      """
+    expect run_command("--worksheet pattern out") == CommandResult { stdout }
+  })
+}
+
+test "a band that passes under itself does so at every crossing, and on every step" with scenarios {
+  pattern = """
+    circumference 36cm
+    division C8
+    thread 1mm
+
+    band tiles
+      shape square
+      around 4-way
+      start 28mm
+      limit 4-way
+      rounds 2
+      colors teal ivory
+      under tiles
+    """
+  with_pattern(pattern, () => {
+    stdout = """
+      C8 ball, 360 mm around, in 1 mm thread
+
+      Band   Shape      Centers  Last round  Limit        Gap  Thread
+      tiles  square  12 x 4-way           2  4-way  29.638 mm  4.97 m
+
+      Later thread  Earlier thread  Crosses over  Passes under
+      tiles         tiles                      0           192
+
+      Color      Thread
+      goldenrod  3.24 m
+      teal       2.45 m
+      ivory      2.52 m
+      Total      8.21 m
+
+      From   To     Distance
+      8-way  8-way   90.0 mm
+      8-way  6-way   54.7 mm
+      8-way  4-way   45.0 mm
+      6-way  4-way   35.3 mm
+
+      Guide circles: 9 x 46 cm of goldenrod
+      Stitch counterclockwise. Take the centers from north to south, and then eastward.
+      Pin two neighboring 8-way points as north and home.
+      Eastward begins at the line from north through home to south. A center on it comes first.
+
+      Step  Band   Round  Color         Cut  To 8-way  To 6-way  To 4-way  Passes
+         1  tiles      1  teal   12 x 32 cm   37.5 mm   37.5 mm         -  under tiles
+         2  tiles      2  ivory  12 x 32 cm   38.7 mm   38.7 mm         -  under tiles
+
+      Color      Pieces   To buy
+      goldenrod       9   4.14 m
+      teal           12   3.84 m
+      ivory          12   3.84 m
+      Total          33  11.82 m
 
       """
     expect run_command("pattern out --worksheet") == CommandResult { stdout }
@@ -962,6 +1089,69 @@ test "a border is among the rounds that are told, and those that were asked for"
   with_pattern(faces.replace("rounds 8", line) + "border gold", () => {
     expect cells(run_command("pattern out").stdout)[3][3] == told
     expect saved_picture("north").lines().last() == "faces | {told}"
+  })
+}
+
+// These squares reach their limit at 45 mm.
+const cube_faces = """
+  circumference 36cm
+  division C8
+  thread 1mm
+
+  band faces
+    shape square
+    around 8-way
+    toward 6-way
+
+  """
+
+test "a border takes the place of the last round that was asked for, if that fills the room"
+    with scenarios {
+  with_pattern(cube_faces + "start 41mm\nrounds 4\ncolors crimson\nborder gold", () => {
+    stdout = """
+      C8 ball, 360 mm around, in 1 mm thread
+
+      Band   Shape     Centers  Last round  Limit   Gap  Thread
+      faces  square  6 x 8-way      4 of 5  6-way  0 mm  6.59 m
+
+      No threads cross.
+
+      Color      Thread
+      goldenrod  3.24 m
+      crimson    4.91 m
+      gold       1.69 m
+      Total      9.83 m
+
+      """
+    expect run_command("pattern out") == CommandResult { stdout }
+  })
+}
+
+test "a band with room for one round is all border" with scenarios {
+  with_pattern(cube_faces + "start 44mm\ncolors crimson\nborder gold", () => {
+    stdout = """
+      C8 ball, 360 mm around, in 1 mm thread
+
+      Band   Shape     Centers  Last round  Limit   Gap  Thread
+      faces  square  6 x 8-way           1  6-way  0 mm  1.69 m
+
+      No threads cross.
+
+      Color      Thread
+      goldenrod  3.24 m
+      gold       1.69 m
+      Total      4.93 m
+
+      """
+    expect run_command("pattern out") == CommandResult { stdout }
+  })
+}
+
+test "a band with no room even for its border exits with 1" with scenarios {
+  with_pattern(cube_faces + "start 44.001mm\ncolors crimson\nborder gold", () => {
+    expect run_command("pattern out")
+      == refusal(1, "band faces has no room for a round: it reaches a 6-way point at 45 mm")
+    expect saved_files("out").all(file => file is none)
   })
 }
 
