@@ -1,7 +1,7 @@
 // A slow and obvious count of a plan's crossings. It follows each lap all the way around, and sees
 // where it changes from one side of each earlier lap to the other. There, it finds the two of them
 // in the finished ball's stack of threads.
-import ./layering { Crossings }
+import ./crossings { Crossings }
 import ./maker { Lap }
 import ./plans { Plan }
 import ./sphere { Vector }
@@ -43,7 +43,7 @@ fn Arc.judged_spot(self, is_entry: Bool) -> Vector {
   end + @pole.cross(end) * hair + @pole * 1e-12
 }
 
-pub fn crossings(plan: Plan) -> List<Crossings> {
+pub fn count(plan: Plan) -> List<Crossings> {
   laps = maker.stitch(plan)
   arcs = laps.map(lap => {
     lap.middles().map(((from, to)) => Arc { from, to, pole: sphere.unit(from.cross(to)) })

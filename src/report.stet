@@ -1,13 +1,17 @@
 // The printed summary of a ball.
 import unicode
-import ./layering
+import ./crossings
 import ./length
 import ./overlap
 import ./temari { Temari }
 
 pub fn text(ball: Temari) -> Text {
-  crossings = crossings_table(ball) + overlap_lines(ball)
-  ["{title(ball)}\n", bands_table(ball), crossings, thread_table(ball)].join("\n")
+  [
+    "{title(ball)}\n",
+    bands_table(ball),
+    crossings_table(ball) + overlap_lines(ball),
+    thread_table(ball),
+  ].join("\n")
 }
 
 pub fn title(ball: Temari) -> Text {
@@ -56,7 +60,7 @@ fn bands_table(ball: Temari) -> Text {
 }
 
 fn crossings_table(ball: Temari) -> Text {
-  pairs = layering.count_crossings(ball)
+  pairs = crossings.count(ball)
   if pairs.is_empty() { return "No threads cross.\n" }
 
   bands = ball.pattern.bands

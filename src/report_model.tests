@@ -60,7 +60,7 @@ pub fn band_row(plan: Plan, laps: [Lap], index: Size) -> List<Text> {
 }
 
 pub fn crossing_rows(plan: Plan) -> List<List<Text>> {
-  pairs = crossing_model.crossings(plan)
+  pairs = crossing_model.count(plan)
   if pairs.is_empty() { return [["No threads cross."]] }
 
   var rows: List<List<Text>> = [["Later thread", "Earlier thread", "Crosses over", "Passes under"]]
