@@ -3,37 +3,25 @@
 // A viewer blends each shape's edge with what's already there. So along the seam where two rounds
 // meet, a pixel would keep up to a quarter of the color beneath them. A lining is painted across
 // the seam first. It's wholly covered by the two rounds, so it changes no outline.
-import ./layering { Piece }
+import ./layering { Layer, Side }
 import ./patch { Patch }
 import ./sphere { Vector }
 import ./strand { Strand }
 import ./temari { Ring, Temari }
 
-// What's painted in one ring's turn.
-pub type Layer = List<Side>
+// Lines every seam of the rings that have been stitched so far. `exposed` has a layer for each.
+pub fn lined(ball: Temari, exposed: [Layer]) -> List<Layer> {
+  var layers = copy exposed
 
-// The lining that a side shares with the next round is painted first, and then its pieces.
-// `whole` is the side, before anything cut it.
-pub data Side {
-  whole: Strand,
-  is_cut: Bool = false,
-  lining: List<Patch> = [],
-  pieces: List<Patch> = [],
-}
-
-// `exposed` has the pieces of each ring that's been stitched so far.
-pub fn layers_of(ball: Temari, exposed: [List<Piece>]) -> List<Layer> {
-  var layers = List.filled_by(exposed.size, index => unlined(ball.rings[index], exposed[index]))
-
-  // The latest seam goes first, so that nothing is cut back for a piece that's then cut back
+  // The latest seam goes first, so that nothing is cut back for a patch that's then cut back
   // itself.
-  for seam in reverse seams_of(ball.rings[..exposed.size]) {
+  for seam in reverse seams_of(ball.rings[..layers.size]) {
     lining = seam.lining(layers)
     for edit layer in layers[seam.inner + 1..seam.outer] {
       for edit side in layer {
         if not seam.is_bordered_by(side) { continue }
         seam.cut_back(side.whole, edit side.lining, lining)
-        seam.cut_back(side.whole, edit side.pieces, lining)
+        seam.cut_back(side.whole, edit side.patches, lining)
         side.is_cut = true
       }
     }
@@ -42,13 +30,6 @@ pub fn layers_of(ball: Temari, exposed: [List<Piece>]) -> List<Layer> {
   }
 
   layers
-}
-
-fn unlined(ring: Ring, pieces: [Piece]) -> Layer {
-  var sides = strand.strands_of(ring).map(whole => Side { whole })
-  for piece in pieces { sides[piece.side].pieces.push(piece.patch) }
-  for edit side in sides { side.is_cut = side.pieces != [side.whole.footprint] }
-  sides
 }
 
 // Where one side of a ring meets the next round. `inner` and `outer` are the positions of the two
@@ -75,12 +56,12 @@ fn seams_of(rings: [Ring]) -> List<Seam> {
   seams
 }
 
-// Returns the parts of the span that a piece of each ring will cover. There's none where either
+// Returns the parts of the span that a patch of each ring will cover. There's none where either
 // passes under earlier thread.
 fn Seam.lining(self, layers: [Layer]) -> List<Patch> {
-  outer_regions = layers[@outer][@side].pieces.map(piece => piece.bounds_except(@pole))
-  layers[@inner][@side].pieces
-    .filter_map(piece => @span.footprint.within(piece.bounds_except(@pole)))
+  outer_regions = layers[@outer][@side].patches.map(part => part.bounds_except(@pole))
+  layers[@inner][@side].patches
+    .filter_map(part => @span.footprint.within(part.bounds_except(@pole)))
     .flat_map(stretch => outer_regions.filter_map(region => stretch.within(region)))
 }
 
@@ -99,7 +80,7 @@ fn Seam.is_alongside(self, thread: Strand) -> Bool { thread.pole.dot(@pole).abs(
 fn Seam.is_bordered_by(self, side: Side) -> Bool {
   (side.is_cut or @is_alongside(side.whole) or @may_meet_at_an_end(side.whole))
     and not side.whole.footprint.is_clear_of(@span.bounds)
-    and side.pieces.any(part => @would_show(side.whole, part))
+    and side.patches.any(part => @would_show(side.whole, part))
 }
 
 fn Seam.may_meet_at_an_end(self, thread: Strand) -> Bool {
@@ -115,7 +96,7 @@ fn Seam.cut_back(self, thread: Strand, edit parts: List<Patch>, lining: [Patch])
 
     var left: List<Patch> = [parts.swap_remove(index)]
     for covered in lining {
-      // The long edges come first, so that what's beyond each stays in one piece.
+      // The long edges come first, so that what's beyond each stays in one part.
       bounds = [@span.bounds[0], -@pole] + covered.bounds_except(@pole)
       left = left.flat_map(part => part.without(bounds))
     }

@@ -7,17 +7,17 @@ import ./samples { contains, stitched }
 import ./stack_model { BandChoice }
 
 // Stops partway through the ball, or at its end. Then the last thing that's painted at any spot has
-// to be a piece of the thread that's on top.
+// to be a patch of the thread that's on top.
 fn expect_only_threads_on_top(plan: Plan, seed: u64, spots: Size) {
   (ball, laps) = (stitched(plan.file()), maker.stitch(plan))
-  exposed = layering.exposed_pieces(ball)
+  exposed = layering.exposed_layers(ball)
   var rng = random.new(seed)
   for ring_count in [rng.below(laps.size), laps.size] {
-    layers = layers_of(ball, exposed[..ring_count])
+    layers = lined(ball, exposed[..ring_count])
     for _ in 0..spots {
       spot = stack_model.random_spot(edit rng)
       top = layers.find_last_where(layer => {
-        layer.any(side => side.pieces.any(part => contains(part, spot)))
+        layer.any(side => side.patches.any(part => contains(part, spot)))
       })
 
       expect top == stack_model.top_thread(plan, laps[..ring_count], spot)?.lap

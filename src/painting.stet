@@ -2,7 +2,7 @@
 import colors { Color }
 import markup
 import ./camera { Camera }
-import ./lining { Layer }
+import ./layering { Layer }
 import ./patch { Patch }
 import ./temari { Ring, Temari }
 
@@ -59,7 +59,7 @@ fn paint_ring(ring: Ring, layer: Layer, lens: Camera) -> List<Html> {
   beneath + Strip.all.flat_map(strip => {
     var patches = List<Patch>()
     for index, side in layer {
-      patches.append(side.pieces.filter_map(piece => strip.part_of(piece, ring, index)))
+      patches.append(side.patches.filter_map(thread => strip.part_of(thread, ring, index)))
     }
 
     fill(patches, strip.tint(ring.dye.color), lens)
@@ -73,8 +73,8 @@ fn fill(patches: [Patch], color: Color, lens: Camera) -> List<Html> {
   ["<path fill=\"{hex(color)}\" d=\"{path}\"/>\n"]
 }
 
-fn Strip.part_of(self, piece: Patch, ring: Ring, side: Size) -> Patch? {
-  outside_inner_edge = try piece.clip(-ring.outline.pole(side, ring.apothem(@from)))
+fn Strip.part_of(self, thread: Patch, ring: Ring, side: Size) -> Patch? {
+  outside_inner_edge = try thread.clip(-ring.outline.pole(side, ring.apothem(@from)))
   outside_inner_edge.clip(ring.outline.pole(side, ring.apothem(@to)))
 }
 

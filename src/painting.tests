@@ -1,7 +1,7 @@
 import random
 import vectors { vec2 }
 import ./division { Division }
-import ./layering
+import ./lining
 import ./maker { Lap }
 import ./plans { BandPlan, Plan }
 import ./samples { stitched }
@@ -12,7 +12,7 @@ import ./viewer { Picture, Pixel }
 
 fn picture_from_the_x_axis(ball: Temari) -> Picture {
   lens = Camera.above(Vector { x: 1.0, y: 0.0, z: 0.0 })
-  layers = lining.layers_of(ball, layering.exposed_pieces(ball))
+  layers = lining.lined(ball, layering.exposed_layers(ball))
   viewer.open(definitions.xml() + paint(ball, layers, lens).xml())
 }
 

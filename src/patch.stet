@@ -1,4 +1,4 @@
-// Convex pieces of the sphere's surface.
+// Convex regions of the sphere's surface.
 import math { tau }
 import ./sphere { Vector, tolerance }
 

@@ -3,8 +3,8 @@ import markup
 import unicode
 import ./camera { Camera }
 import ./division { Kind }
-import ./layering { Piece }
-import ./lining { Layer }
+import ./layering { Layer }
+import ./lining
 import ./painting
 import ./report
 import ./sphere { Vector }
@@ -20,8 +20,8 @@ table View | file_name: Str | caption: Str {
 }
 
 pub fn all(ball: Temari) -> List<Sheet> {
-  exposed = layering.exposed_pieces(ball)
-  finished = lining.layers_of(ball, exposed)
+  exposed = layering.exposed_layers(ball)
+  finished = lining.lined(ball, exposed)
   views = View.all.map(view => {
     Sheet { file_name: view.file_name, svg: view_sheet(ball, finished, view).xml() }
   })
@@ -121,7 +121,7 @@ const min_frame_width = 400
 const frame_height = 450
 
 // Shows the ball as it's worked, from the bare guide circles to the last color.
-fn layers_sheet(ball: Temari, exposed: [List<Piece>]) -> Html {
+fn layers_sheet(ball: Temari, exposed: [Layer]) -> Html {
   lens = View.tilted.camera(ball)
   ring_counts = spread(color_changes(ball), max_frames)
   var frame_width = min_frame_width
@@ -133,7 +133,7 @@ fn layers_sheet(ball: Temari, exposed: [List<Piece>]) -> Html {
   for index, ring_count in ring_counts {
     x = 30 + frame_width / 2 + index % frame_columns * frame_width
     y = 300 + index / frame_columns * frame_height
-    layers = lining.layers_of(ball, exposed[..ring_count])
+    layers = lining.lined(ball, exposed[..ring_count])
     frames.push("""
       <g transform="translate({x} {y})">
       <g transform="scale(0.44)">{painting.paint(ball, layers, lens)}</g>

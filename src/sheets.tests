@@ -27,7 +27,7 @@ test "with more changes than frames, the last frame is still the finished ball" 
 
 test "a frame has only the thread that's been stitched so far" {
   ball = stitched("{c8} band a; {hexagons} rounds 2; colors #ff0000 #0000ff")
-  svg = layers_sheet(ball, layering.exposed_pieces(ball)).xml()
+  svg = layers_sheet(ball, layering.exposed_layers(ball)).xml()
   frames = svg.split_text("scale(").list()
   expect frames[1..].map(frame => (frame.contains("#ff0000"), frame.contains("#0000ff")))
     == [(false, false), (true, false), (true, true)]

@@ -102,7 +102,7 @@ pub fn plan_of(division: Division, choices: [BandChoice; 3]) -> Plan {
 }
 
 // Bands that grow far past their neighbors and pass under them, which cuts some rings into dozens
-// of pieces. The first three are worked together, and the limit stops the last one early.
+// of patches. The first three are worked together, and the limit stops the last one early.
 pub fn tangled_plan(division: Division) -> Plan {
   bands: List<BandPlan> = [
     BandPlan { motif: :pole_to_four, limit: :six, start: 14_000, has_border: true, weave: [0] },
