@@ -34,7 +34,7 @@ pub fn lined(ball: Temari, exposed: [Layer]) -> List<Layer> {
 
 // Where one side of a ring meets the next round. `inner` and `outer` are the positions of the two
 // rings, and `pole` is that of the line between them. `span` reaches from one's middle to the
-// other's, which keeps it away from the band's outline.
+// other's, which keeps it away from the band's outline. So its `width` is one thread's.
 data Seam { inner: Size, outer: Size, side: Size, pole: Vector, span: Strand, width: F64 }
 
 fn seams_of(rings: [Ring]) -> List<Seam> {
@@ -83,6 +83,10 @@ fn Seam.is_bordered_by(self, side: Side) -> Bool {
     and side.patches.any(part => @would_show(side.whole, part))
 }
 
+// An uncut thread that crosses steeply goes right through the span, unless one of the two ends
+// where they meet. No corner is sharper than a triangle's, whose mitered tip is one width from the
+// end of the thread's middle, and the other strand reaches half a width from its own middle. So an
+// end that's two widths away is safely clear.
 fn Seam.may_meet_at_an_end(self, thread: Strand) -> Bool {
   to_seam = min(thread.from.dot(@pole).abs(), thread.to.dot(@pole).abs())
   to_thread = min(@span.from.dot(thread.pole).abs(), @span.to.dot(thread.pole).abs())
@@ -97,7 +101,7 @@ fn Seam.cut_back(self, thread: Strand, edit parts: List<Patch>, lining: [Patch])
     var left: List<Patch> = [parts.swap_remove(index)]
     for covered in lining {
       // The long edges come first, so that what's beyond each stays in one part.
-      bounds = [@span.bounds[0], -@pole] + covered.bounds_except(@pole)
+      bounds = [@span.outer_bound(), -@pole] + covered.bounds_except(@pole)
       left = left.flat_map(part => part.without(bounds))
     }
 

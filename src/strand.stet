@@ -4,7 +4,8 @@ import ./sphere { Vector, tolerance }
 import ./temari { Ring }
 
 // `from`, `to` and `pole` describe the line along the thread's middle. The surface that the thread
-// covers is `footprint`, which is where the hemispheres around `bounds` overlap.
+// covers is `footprint`, which is where the hemispheres around `bounds` overlap. In order, those
+// are the inward poles of its outer edge, its inner edge, its start and its end.
 pub data Strand { from: Vector, to: Vector, pole: Vector, footprint: Patch, bounds: [Vector; 4] }
 
 // Returns a strand for each side, with mitered ends.
@@ -28,6 +29,9 @@ pub fn strands_of(ring: Ring) -> List<Strand> {
     }
   })
 }
+
+// Returns the inward pole of the edge that's farther from the polygon's center.
+pub fn Strand.outer_bound(self) -> Vector { @bounds[0] }
 
 // Whether this strand heads toward the inside of the other's polygon. One that runs alongside
 // doesn't.
