@@ -7,7 +7,7 @@ import ./plans { BandPlan, Plan }
 import ./report_model
 import ./samples { cells, starflower }
 import ./stack_model { BandChoice }
-import ./view_model { Side, Sight }
+import ./view_model { View, Sight }
 import ./viewer { Picture }
 
 const two_bands = """
@@ -56,8 +56,29 @@ fn with_pattern(pattern: Str, scene: fn()) {
   })
 }
 
+// Runs the command on a plan, and passes on its report.
+fn after_stitching(plan: Plan, scene: fn(Str)) {
+  with_pattern(plan.file(), () => {
+    run = run_command("pattern out")
+    expect (run.exit_code, run.stderr) == (0, "")
+    scene(run.stdout)
+  })
+}
+
 fn refusal(exit_code: u8, message: Str) -> CommandResult {
   CommandResult { exit_code, stderr: "temari: {message}\n" }
+}
+
+const picture_names: List<Text> = ["north", "equator", "south", "tilted", "layers"]
+
+fn saved_files(folder: Str) -> List<Text?> {
+  picture_names.map(name => read_file("{folder}/{name}.svg"))
+}
+
+fn has_no_pictures(folder: Str) -> Bool { saved_files(folder).all(file => file is none) }
+
+fn saved_picture(name: Str) -> Picture {
+  viewer.open(read_file("out/{name}.svg") else panic("the picture is saved"))
 }
 
 test "the report has each band's last round, and the thread of each color" with scenarios {
@@ -296,7 +317,7 @@ test "a line of colors that looks like a comment exits with 1" with scenarios {
   with_pattern(pattern, () => {
     advice = "a list of colors goes on one line, and a space after the # makes a comment"
     expect run_command("pattern out") == refusal(1, "line {line}: '{color}' is a color: {advice}")
-    expect saved_files("out").all(file => file is none)
+    expect has_no_pictures("out")
   })
 }
 
@@ -357,7 +378,7 @@ test "a ball of just over 10000 polygons exits with 1" with scenarios {
   decagons = "band b\nshape decagon\naround 10-way\nstart 1mm\nrounds 2\ncolors white"
   with_pattern("{fine_triangles}rounds 499\n{decagons}", () => {
     expect run_command("pattern out") == too_many(10_004)
-    expect saved_files("out").all(file => file is none)
+    expect has_no_pictures("out")
   })
 }
 
@@ -387,7 +408,7 @@ test "any other mistake is told before the number of polygons" with scenarios {
 test "a wrong command line or a missing pattern exits with 2" with scenarios {
   with_pattern(two_bands, () => {
     expect run_command("absent out") == refusal(2, "\"absent\": no such file or folder")
-    expect saved_files("out").all(file => file is none)
+    expect has_no_pictures("out")
     expect run_command("").exit_code == 2
     expect run_command("--help").stdout.contains("usage")
   })
@@ -396,10 +417,7 @@ test "a wrong command line or a missing pattern exits with 2" with scenarios {
 test "each side's view is different, and has the thread lengths" with scenarios {
   with_pattern(two_bands, () => {
     expect run_command("pattern out/views").exit_code == 0
-    views = ["north", "equator", "south", "tilted"].filter_map(name => {
-      read_file("out/views/{name}.svg")
-    })
-
+    views = View.all.filter_map(view => read_file("out/views/{view.name}.svg"))
     expect Set.of(views.map(svg => svg.cut_text("<ellipse").1 else "")).size == 4
     for svg in views {
       expect [">white<", ">2.78 m<", ">9.85 m<", ">3 of 10<"].all(text => svg.contains(text))
@@ -445,14 +463,10 @@ test "a second run replaces every picture of the first" with scenarios {
     expect run_command("pattern out").exit_code == 0
     write_file("pattern", two_bands.replace("36cm", "40cm"))
     expect run_command("pattern out").exit_code == 0
-    for name in ["north", "equator", "south", "tilted", "layers"] {
+    for name in picture_names {
       expect saved_picture(name).lines()[0] == "C8 ball, 400 mm around, in 1 mm thread"
     }
   })
-}
-
-fn saved_files(folder: Str) -> List<Text?> {
-  ["north", "equator", "south", "tilted", "layers"].map(name => read_file("{folder}/{name}.svg"))
 }
 
 test "whatever fails, each picture is whole, and all are new if the run succeeds" with scenarios {
@@ -718,7 +732,7 @@ test "a round that's longer than the needleful is only a mistake on a worksheet"
     write_file("pattern", "needleful 28cm\nwrap red\n" + faces)
     expect run_command("pattern out --worksheet") == too_long("faces", 7, 29)
     expect run_command("pattern kept --worksheet") == too_long("faces", 7, 29)
-    expect saved_files("out").all(file => file is none) and saved_files("kept") == before
+    expect has_no_pictures("out") and saved_files("kept") == before
     expect run_command("pattern out") == CommandResult { stdout: plain.stdout }
   })
 }
@@ -1072,7 +1086,7 @@ test "a border with a count, or a second border, exits with 1" with scenarios {
 
   with_pattern(bordered.replace("border gold", lines), () => {
     expect run_command("pattern out") == refusal(1, message)
-    expect saved_files("out").all(file => file is none)
+    expect has_no_pictures("out")
   })
 }
 
@@ -1151,34 +1165,21 @@ test "a band with no room even for its border exits with 1" with scenarios {
   with_pattern(cube_faces + "start 44.001mm\ncolors crimson\nborder gold", () => {
     expect run_command("pattern out")
       == refusal(1, "band faces has no room for a round: it reaches a 6-way point at 45 mm")
-    expect saved_files("out").all(file => file is none)
+    expect has_no_pictures("out")
   })
-}
-
-// Runs the command on a plan, and passes on its report.
-fn after_stitching(plan: Plan, scene: fn(Str)) {
-  with_pattern(plan.file(), () => {
-    run = run_command("pattern out")
-    expect (run.exit_code, run.stderr) == (0, "")
-    scene(run.stdout)
-  })
-}
-
-fn saved_picture(name: Str) -> Picture {
-  viewer.open(read_file("out/{name}.svg") else panic("the picture is saved"))
 }
 
 // Compares each saved view with the model, on a grid with this many rows of pixels.
 fn expect_true_views(plan: Plan, rows: Size) {
   laps = maker.stitch(plan)
   after_stitching(plan, _ => {
-    for side in Side.all {
-      picture = saved_picture(side.name)
-      sight = Sight { eye: side.eye(plan.division), middle: vec2(460.0, 520.0), radius: 400.0 }
+    for view in View.all {
+      picture = saved_picture(view.name)
+      sight = view.sight(plan.division)
       expect picture.size.x >= 860.0 and picture.size.y >= 920.0
-      expect picture.lines().has(side.caption)
-      expect (side, view_model.wrong_pixels(picture, sight, plan, laps, rows)) == (side, [])
-      expect (side, view_model.leaks(picture, sight, plan, laps, rows * 4)) == (side, [])
+      expect picture.lines().has(view.caption)
+      expect (view, view_model.wrong_pixels(picture, sight, plan, laps, rows)) == (view, [])
+      expect (view, view_model.leaks(picture, sight, plan, laps, rows * 4)) == (view, [])
     }
   })
 }
@@ -1233,7 +1234,7 @@ test "a thread that passes under a round's corner doesn't show through the next 
   }
 
   plan = Plan { division: :c8, bands: [octagons, beneath] }
-  sight = Sight { eye: Side.tilted.eye(:c8), middle: vec2(460.0, 520.0), radius: 400.0 }
+  sight = View.tilted.sight(:c8)
   after_stitching(plan, _ => {
     expect view_model.leaks(saved_picture("tilted"), sight, plan, maker.stitch(plan), 10_000) == []
   })
@@ -1271,7 +1272,7 @@ test "no white shows between navy rounds that lie over it" with scenarios {
   var band = BandPlan { motif: :pole_to_four, limit: :pole, start: 30_000, rounds: 20 }
   if is_woven { band.weave.push(0) }
   plan = Plan { division: :c8, circumference: 280_000, thread: 700, bands: [band] }
-  sight = Sight { eye: Side.south.eye(:c8), middle: vec2(460.0, 520.0), radius: 400.0 }
+  sight = View.south.sight(:c8)
   between_navy =
     view_model.seams(sight, plan, maker.stitch(plan), 2000).filter(seam => seam.inner.round % 6 < 2)
   expect between_navy.size > 100
@@ -1289,12 +1290,12 @@ test "no white shows between navy rounds that lie over it" with scenarios {
 test "no highlight or shadow hides the starflower's colors" with scenarios {
   with_pattern(starflower + "under leaves", () => {
     expect run_command("pattern out").exit_code == 0
-    for side in Side.all {
-      picture = saved_picture(side.name)
+    for view in View.all {
+      (picture, sight) = (saved_picture(view.name), view.sight(:c10))
       for index in 0..40 * 40 {
         offset = vec2(F64(index % 40) - 19.5, F64(index / 40) - 19.5) / 20.0
         if offset.length() >= 1.0 { continue }
-        tint = picture.tint_at(vec2(460.0, 520.0) + offset * 400.0)
+        tint = picture.tint_at(sight.middle + offset * sight.radius)
         expect view_model.shows_the_color(tint, offset.length())
       }
     }
@@ -1323,7 +1324,7 @@ fn expect_true_layers(plan: Plan, rows: Size) {
       expect 176.0 <= caption.at.x <= picture.size.x - 176.0 and caption.at.y < picture.size.y
 
       middle = caption.at - vec2(0.0, 222.0)
-      sight = Sight { eye: Side.tilted.eye(plan.division), middle, radius: 176.0 }
+      sight = Sight { eye: View.tilted.eye(plan.division), middle, radius: 176.0 }
       stitched = laps[..changes[change].1]
       expect (frame, view_model.wrong_pixels(picture, sight, plan, stitched, rows)) == (frame, [])
       expect (frame, view_model.leaks(picture, sight, plan, stitched, rows * 4)) == (frame, [])
@@ -1362,9 +1363,9 @@ fn expect_true_numbers(plan: Plan) {
     expect cells(crossings) == report_model.crossing_rows(plan) + overlaps
     expect cells(colors) == color_rows
 
-    for side in Side.all {
-      picture = saved_picture(side.name)
-      expect picture.lines() == [Text(title), Text(side.caption)] + legend
+    for view in View.all {
+      picture = saved_picture(view.name)
+      expect picture.lines() == [Text(title), Text(view.caption)] + legend
       for label in picture.labels {
         expect label.at.x < picture.size.x and label.at.y < picture.size.y
 

@@ -13,14 +13,14 @@ import ./viewer { Picture, Pixel, Tint }
 // Where the ball is on the page, and the point on it that faces the viewer.
 pub data Sight { eye: Vector, middle: Pixel, radius: F64 }
 
-pub table Side | caption: Str {
+pub table View | caption: Str {
   north        | "From the north pole"
   equator      | "From a 4-way point on the equator"
   south        | "From a 6-way point in the south"
   tilted       | "From between the guide points"
 }
 
-pub fn Side.eye(self, division: Division) -> Vector {
+pub fn View.eye(self, division: Division) -> Vector {
   eye: Vector? = match self {
     :north => Vector { x: 0.0, y: 0.0, z: 1.0 }
     :equator => solids.points(division, :four_way).first_where(point => point.z == 0.0)
@@ -29,6 +29,11 @@ pub fn Side.eye(self, division: Division) -> Vector {
   }
 
   eye else panic("both solids have such a point")
+}
+
+// Returns where the ball should be in the view's saved picture.
+pub fn View.sight(self, division: Division) -> Sight {
+  Sight { eye: @eye(division), middle: vec2(460.0, 520.0), radius: 400.0 }
 }
 
 // Returns the spot on the ball that's at a pixel. North is up, or from above the pole, the
