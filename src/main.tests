@@ -2,6 +2,7 @@
 // each subject has a file:
 // - main_report.tests: the printed report, and the same numbers in the pictures' legends.
 // - main_refusals.tests: mistakes in a pattern or a command line, which exit with 1 or 2.
+// - main_saving.tests: replacing the pictures, and saves that fail.
 import vectors { vec2 }
 import server/scenarios { CommandResult, read_file, run_command, write_file }
 import ./division { Division }
@@ -131,55 +132,9 @@ test "a band's name can't add markup to a picture" with scenarios {
   })
 }
 
-test "pictures that can't be saved exit with 3" with scenarios {
-  with_pattern(two_bands, () => {
-    write_file("out", "a file is in the way")
-    expect run_command("pattern out") == refusal(3, "\"out\": it isn't a folder")
-  })
-}
-
 test "a thread that's far thicker than the ball doesn't stop the drawing" with scenarios {
   with_pattern("circumference 0.001mm\ndivision C8\nthread 900000000000000cm", () => {
     expect run_command("pattern out").exit_code == 0
-  })
-}
-
-test "a second run replaces every picture of the first" with scenarios {
-  with_pattern(two_bands, () => {
-    expect run_command("pattern out").exit_code == 0
-    write_file("pattern", two_bands.replace("36cm", "40cm"))
-    expect run_command("pattern out").exit_code == 0
-    for name in picture_names {
-      expect saved_picture(name).lines()[0] == "C8 ball, 400 mm around, in 1 mm thread"
-    }
-  })
-}
-
-test "whatever fails, each picture is whole, and all are new if the run succeeds" with scenarios {
-  set_time_limit(120s)
-  with_pattern("circumference 30cm\ndivision C8", () => {
-    expect run_command("pattern out").exit_code == 0
-    write_file("pattern", "circumference 40cm\ndivision C8")
-    expect run_command("pattern fresh").exit_code == 0
-    (stale, fresh) = (saved_files("out"), saved_files("fresh"))
-
-    run = simulate(() => run_command("pattern out"))
-    for index, file in saved_files("out") {
-      expect file == fresh[index] or (run.exit_code != 0 and file == stale[index])
-    }
-
-    expect run_command("pattern out").exit_code == 0
-    expect saved_files("out") == fresh
-  })
-}
-
-test "a picture never replaces the pattern" with scenarios {
-  pattern = each(two_bands, "circumference 36cm\ndivision C8\nthread 1mm\n")
-  with_pattern(pattern, () => {
-    write_file("layers.svg", pattern)
-    expect run_command("layers.svg .") == refusal(3, "a picture would replace the pattern")
-    expect read_file("layers.svg") == pattern
-    expect saved_files(".").count(file => file is not none) == 1
   })
 }
 
