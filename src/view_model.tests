@@ -123,59 +123,95 @@ pub data Seam { pixel: Pixel, inner: Lap, outer: Lap }
 // The hairline where an underpass cuts a thread may cross a seam, and show this much of a pixel.
 pub const hairline_share = 0.05
 
-// Tries random spots between rounds. It keeps away from the rim, where a pixel spans whole
-// threads, and from the hairline along the edge of a thread that either round passes under.
+// Tries random spots between rounds, and returns the pixels there that can be judged.
 pub fn seams(sight: Sight, plan: Plan, laps: [Lap], tries: Size) -> List<Seam> {
   var rng = random.new(1), found = List<Seam>()
-  if laps.is_empty() { return found }
-
   for _ in 0..tries {
-    outer = rng.below(laps.size)
-    lap = laps[outer]
-    (from, to) = lap.polygon.side(rng.below(lap.polygon.corners.size), lap.inner)
-    spot = sphere.unit(from.mix(to, rng.float()))
-    if spot.dot(sight.eye) < 0.4 { continue }
+    probe = random_probe(edit rng, laps) else continue
+    if probe.goes_unjudged(sight, plan, laps) { continue }
 
-    inner = laps[..outer].find_last_where(other => {
-      other.band == lap.band and other.polygon.center == lap.polygon.center
-    }) else continue
-
-    pixel = sight.pixel_at(spot)
-
-    // The tip of a corner may be on top of the inner round, and fall between the points below.
-    if laps[inner + 1..outer].any(other => sight.has_corner_in(pixel, other)) { continue }
-
-    // So may a thread that crosses it, and whose point is blurred as it goes under the outer round.
-    is_at_a_wedge = [-3.0, -1.5, 1.5, 3.0].any(pixels => {
-      inward = sphere.unit(from.cross(to))
-      along = inward.cross(spot)
-      step = along * (pixels / (sight.pixel_at(along) - sight.middle).length())
-      top = stack_model.top_thread(plan, laps, sphere.unit(spot + step + inward * 1e-6))
-      top is some(thread) and inner < thread.lap < outer
-    })
-
-    if is_at_a_wedge { continue }
-
-    is_on_top = viewer.points_in(pixel).all(point => [1.0, 2.0].all(spread => {
-      beside = sight.spot_at(pixel.mix(point, spread)) else panic("the spot is far from the rim")
-      top = stack_model.top_thread(plan, laps, beside)?.lap
-      is_cut = [inner, outer].any(at => stack_model.is_at_an_underpass(plan, laps, at, beside))
-      (top == inner or top == outer) and not is_cut
-    }))
-
-    if is_on_top { found.push(Seam { pixel, inner: laps[inner], outer: lap }) }
+    pixel = sight.pixel_at(probe.spot)
+    found.push(Seam { pixel, inner: laps[probe.inner], outer: laps[probe.outer] })
   }
 
   found
 }
 
-fn Sight.has_corner_in(self, pixel: Pixel, lap: Lap) -> Bool {
-  for side in 0..lap.polygon.corners.size {
-    (corner, _) = lap.polygon.side(side, lap.outer)
-    if corner.dot(@eye) > 0.0 and (@pixel_at(corner) - pixel).length() < 1.0 { return true }
+// A spot on the seam between the laps at positions `inner` and `outer`. `inward` is the seam's
+// pole.
+data Probe { spot: Vector, inward: Vector, inner: Size, outer: Size }
+
+// Picks a spot on some lap's inner edge. Returns none if there's no round inside that lap.
+fn random_probe(edit rng: random.Rng, laps: [Lap]) -> Probe? {
+  if laps.is_empty() { return none }
+
+  outer = rng.below(laps.size)
+  lap = laps[outer]
+  (from, to) = lap.polygon.side(rng.below(lap.polygon.corners.size), lap.inner)
+  spot = sphere.unit(from.mix(to, rng.float()))
+  inner = try laps[..outer].find_last_where(other => {
+    other.band == lap.band and other.polygon.center == lap.polygon.center
+  })
+
+  Probe { spot, inward: sphere.unit(from.cross(to)), inner, outer }
+}
+
+// These are all the places where a pixel on a seam may rightly have another color.
+fn Probe.goes_unjudged(self, sight: Sight, plan: Plan, laps: [Lap]) -> Bool {
+  // At the rim, a pixel spans whole threads.
+  @is_near_the_rim(sight)
+    // The tip of a corner may be on top of the inner round, and be too small for the model to find.
+    or @is_at_a_corner_tip(sight, laps)
+    // A thread that lies over the inner round has its point blurred as it goes under the outer.
+    or @is_at_a_wedge(sight, plan, laps)
+    or sight.spots_around(@spot).any(beside => {
+      // Something else is really on top.
+      @has_another_on_top(plan, laps, beside)
+        // A hairline runs along the edge of a thread that either round passes under.
+        or @has_an_underpass(plan, laps, beside)
+    })
+}
+
+fn Probe.is_near_the_rim(self, sight: Sight) -> Bool { @spot.dot(sight.eye) < 0.4 }
+
+// Whether a lap that's stitched between the two rounds has a corner within a pixel.
+fn Probe.is_at_a_corner_tip(self, sight: Sight, laps: [Lap]) -> Bool {
+  pixel = sight.pixel_at(@spot)
+  for lap in laps[@inner + 1..@outer] {
+    for side in 0..lap.polygon.corners.size {
+      (tip, _) = lap.polygon.side(side, lap.outer)
+      if tip.dot(sight.eye) > 0.0 and (sight.pixel_at(tip) - pixel).length() < 1.0 { return true }
+    }
   }
 
   false
+}
+
+// Whether a lap that's stitched between the two rounds is on top, up to 3 pixels along the seam.
+fn Probe.is_at_a_wedge(self, sight: Sight, plan: Plan, laps: [Lap]) -> Bool {
+  along = @inward.cross(@spot)
+  [-3.0, -1.5, 1.5, 3.0].any(pixels => {
+    step = along * (pixels / (sight.pixel_at(along) - sight.middle).length())
+    top = stack_model.top_thread(plan, laps, sphere.unit(@spot + step + @inward * 1e-6))
+    top is some(thread) and @inner < thread.lap < @outer
+  })
+}
+
+fn Probe.has_another_on_top(self, plan: Plan, laps: [Lap], beside: Vector) -> Bool {
+  top = stack_model.top_thread(plan, laps, beside)?.lap
+  top != @inner and top != @outer
+}
+
+fn Probe.has_an_underpass(self, plan: Plan, laps: [Lap], beside: Vector) -> Bool {
+  [@inner, @outer].any(lap => stack_model.is_at_an_underpass(plan, laps, lap, beside))
+}
+
+// Returns spots that are spread over a spot's pixel, and over a square that's twice as wide.
+fn Sight.spots_around(self, spot: Vector) -> List<Vector> {
+  pixel = @pixel_at(spot)
+  [1.0, 2.0].flat_map(spread => viewer.points_in(pixel).map(point => {
+    @spot_at(pixel.mix(point, spread)) else panic("the spot is far from the rim")
+  }))
 }
 
 // Returns the pixels between two rounds that have any color but a shade of one of those two.
