@@ -2,8 +2,8 @@ import ./crossing_model
 import ./division { Division }
 import ./maker
 import ./plans { BandPlan, Plan }
+import ./sample_plans { BandChoice }
 import ./samples { Limit, Motif, c8, stitched }
-import ./stack_model { BandChoice }
 
 // The corners of these squares pass the twelve 4-way points. At each, two squares cross twice.
 const squares = "shape square; around 8-way; toward 4-way; limit 6-way; start 40mm; colors red;"
@@ -50,7 +50,7 @@ test "every crossing is counted, for the right bands, and as over or under" (
   choices: [BandChoice; 3],
 ) {
   set_time_limit(120s)
-  plan = stack_model.plan_of(division, choices)
+  plan = sample_plans.plan_of(division, choices)
   expect count(stitched(plan.file())) == crossing_model.count(plan)
 }
 
@@ -133,7 +133,7 @@ test "crossings along a third band's edges and middles are counted as the thread
   shift: HalfThreads,
 ) {
   set_time_limit(120s)
-  var plan = stack_model.plan_of(division, choices)
+  var plan = sample_plans.plan_of(division, choices)
 
   // The first band takes the figure of another, and is stitched along it.
   followed = plan.bands[if follows_last { 2 } else { 1 }]

@@ -1,8 +1,9 @@
 import random
 import ./division { Division }
 import ./maker
+import ./sample_plans { BandChoice }
 import ./samples { c8, contains, stitched }
-import ./stack_model { BandChoice }
+import ./stack_model
 
 fn patches_of(layer: Layer) -> List<Patch> { layer.flat_map(side => copy side.patches) }
 
@@ -12,18 +13,18 @@ test "the last patch at any spot is of the thread that a needle would leave on t
   seed: u64,
 ) {
   set_time_limit(120s)
-  plan = stack_model.plan_of(division, choices)
+  plan = sample_plans.plan_of(division, choices)
   (layers, laps) = (exposed_layers(stitched(plan.file())), maker.stitch(plan))
   var rng = random.new(seed)
   for _ in 0..40 {
-    spot = stack_model.random_spot(edit rng)
+    spot = samples.random_spot(edit rng)
     expect layers.find_last_where(layer => patches_of(layer).any(part => contains(part, spot)))
       == stack_model.top_thread(plan, laps, spot)?.lap
   }
 }
 
 test "the tangled plan cuts rings into many patches, as the tests of its pictures need" {
-  layers = exposed_layers(stitched(stack_model.tangled_plan(each(Division.all)).file()))
+  layers = exposed_layers(stitched(sample_plans.tangled_plan(each(Division.all)).file()))
   expect layers.any(layer => patches_of(layer).size > 24)
 }
 

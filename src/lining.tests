@@ -3,8 +3,9 @@ import ./division { Division }
 import ./layering
 import ./maker
 import ./plans { Plan }
+import ./sample_plans { BandChoice }
 import ./samples { contains, stitched }
-import ./stack_model { BandChoice }
+import ./stack_model
 
 // Stops partway through the ball, or at its end. Then the last thing that's painted at any spot has
 // to be a patch of the thread that's on top.
@@ -15,7 +16,7 @@ fn expect_only_threads_on_top(plan: Plan, seed: u64, spots: Size) {
   for ring_count in [rng.below(laps.size), laps.size] {
     layers = lined(ball, exposed[..ring_count])
     for _ in 0..spots {
-      spot = stack_model.random_spot(edit rng)
+      spot = samples.random_spot(edit rng)
       top = layers.find_last_where(layer => {
         layer.any(side => side.patches.any(part => contains(part, spot)))
       })
@@ -34,10 +35,10 @@ test "no lining shows, and no thread that shows is cut back" (
   seed: u64,
 ) {
   set_time_limit(120s)
-  expect_only_threads_on_top(stack_model.plan_of(division, choices), seed, 40)
+  expect_only_threads_on_top(sample_plans.plan_of(division, choices), seed, 40)
 }
 
 test "a tangled ball's linings change nothing that's on top" {
   set_time_limit(120s)
-  expect_only_threads_on_top(stack_model.tangled_plan(each(Division.all)), 1, 1500)
+  expect_only_threads_on_top(sample_plans.tangled_plan(each(Division.all)), 1, 1500)
 }

@@ -5,8 +5,8 @@ import ./division { Division }
 import ./main { after_stitching, navy_and_white, saved_picture, two_bands, with_pattern }
 import ./maker
 import ./plans { BandPlan, Plan }
+import ./sample_plans { BandChoice }
 import ./samples { starflower }
-import ./stack_model { BandChoice }
 import ./view_model { Sight, View }
 
 // Compares each saved view with the model, on a grid with this many rows of pixels.
@@ -84,7 +84,7 @@ test "every saved view of a bare ball has all of its guide circles" with scenari
 
 test "every saved view of a tangled ball shows the thread that's on top" with scenarios {
   set_time_limit(120s)
-  expect_true_views(stack_model.tangled_plan(each(Division.all)), 50)
+  expect_true_views(sample_plans.tangled_plan(each(Division.all)), 50)
 }
 
 test "every saved view of any ball shows the thread that's on top" (
@@ -92,19 +92,19 @@ test "every saved view of any ball shows the thread that's on top" (
   choices: [BandChoice; 3],
 ) with scenarios {
   set_time_limit(120s)
-  expect_true_views(stack_model.plan_of(division, choices), 12)
+  expect_true_views(sample_plans.plan_of(division, choices), 12)
 }
 
 test "the saved layers show a bare or a tangled ball as it's worked" with scenarios {
   set_time_limit(120s)
   division = each(Division.all)
-  expect_true_layers(each(Plan { division }, stack_model.tangled_plan(division)), 30)
+  expect_true_layers(each(Plan { division }, sample_plans.tangled_plan(division)), 30)
 }
 
 test "the saved layers show any ball as it's worked" (division: Division, choices: [BandChoice; 3])
     with scenarios {
   set_time_limit(120s)
-  expect_true_layers(stack_model.plan_of(division, choices), 8)
+  expect_true_layers(sample_plans.plan_of(division, choices), 8)
 }
 
 test "no highlight or shadow hides the starflower's colors" with scenarios {

@@ -9,8 +9,8 @@ import ./main {
 import ./maker
 import ./plans { Plan }
 import ./report_model
+import ./sample_plans { BandChoice }
 import ./samples { cells, starflower }
-import ./stack_model { BandChoice }
 import ./view_model { View }
 
 // The report and the legend of every view have to agree with the model.
@@ -308,7 +308,7 @@ test "any other line that starts with # is a comment" with scenarios {
 test "a bare or a tangled ball's rounds, crossings and thread are told truly" with scenarios {
   set_time_limit(120s)
   division = each(Division.all)
-  expect_true_numbers(each(Plan { division }, stack_model.tangled_plan(division)))
+  expect_true_numbers(each(Plan { division }, sample_plans.tangled_plan(division)))
 }
 
 test "any ball's rounds, crossings and thread are told truly" (
@@ -316,5 +316,5 @@ test "any ball's rounds, crossings and thread are told truly" (
   choices: [BandChoice; 3],
 ) with scenarios {
   set_time_limit(120s)
-  expect_true_numbers(stack_model.plan_of(division, choices))
+  expect_true_numbers(sample_plans.plan_of(division, choices))
 }

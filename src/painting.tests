@@ -4,9 +4,10 @@ import ./division { Division }
 import ./lining
 import ./maker { Lap }
 import ./plans { BandPlan, Plan }
+import ./sample_plans { BandChoice }
 import ./samples { stitched }
 import ./sphere { Vector }
-import ./stack_model { BandChoice }
+import ./stack_model
 import ./view_model { Sight }
 import ./viewer { Picture, Pixel }
 
@@ -59,7 +60,7 @@ test "the SVG shows the color of the thread that a needle would leave on top" (
     pixels.push(vec2(rng.float() - 0.5, rng.float() - 0.5) * 550.0)
   }
 
-  expect_the_needles_color(stack_model.plan_of(division, choices), pixels)
+  expect_the_needles_color(sample_plans.plan_of(division, choices), pixels)
 }
 
 test "a thread that's stitched between two rounds doesn't show where both cover it" {
@@ -96,7 +97,7 @@ test "the seam between two pieces of one thread is only a hairline" {
     requests: [:over, :over, :over],
   }
 
-  plan = stack_model.plan_of(:c10, [
+  plan = sample_plans.plan_of(:c10, [
     first,
     BandChoice { ..first, motif: :hexagon, limit: :six, start: 1 },
     BandChoice {
@@ -129,7 +130,7 @@ test "a pixel beside a thin wedge of another thread is at an edge" {
     requests: [:under, :weave, :over],
   }
 
-  plan = stack_model.plan_of(:c10, [
+  plan = sample_plans.plan_of(:c10, [
     first,
     BandChoice {
       ..first,

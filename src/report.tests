@@ -2,8 +2,8 @@ import ./division { Division }
 import ./maker
 import ./plans { BandPlan, Plan }
 import ./report_model
+import ./sample_plans { Rounds }
 import ./samples { Motif, stitched }
-import ./stack_model { Rounds }
 
 fn expect_the_makers_overlaps(plan: Plan) {
   told = text(stitched(plan.file())).lines().map(line => Text(line))

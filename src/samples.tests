@@ -1,4 +1,5 @@
 // Patterns and helpers that several modules' tests share.
+import random
 import ./division { Division }
 import ./patch { Patch }
 import ./pattern_file
@@ -15,6 +16,10 @@ pub fn cells(table_text: Str) -> List<List<Text>> {
   table_text.lines().map(row => {
     row.split_text("  ").filter(cell => not cell.is_empty()).map(cell => Text(cell.trim()))
   })
+}
+
+pub fn random_spot(edit rng: random.Rng) -> Vector {
+  sphere.unit(Vector { x: rng.float() - 0.5, y: rng.float() - 0.5, z: rng.float() - 0.5 })
 }
 
 pub fn contains(part: Patch, spot: Vector) -> Bool {

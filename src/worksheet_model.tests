@@ -3,9 +3,9 @@ import math { tau }
 import ./division { Division, Kind }
 import ./maker { Lap }
 import ./plans { Plan }
+import ./sample_plans { BandChoice }
 import ./solids
 import ./sphere { Vector }
-import ./stack_model { BandChoice }
 
 // Ways to write a color. The guide circles are #909090.
 pub table Spelling | word: Str | color: Str {
@@ -40,7 +40,7 @@ pub data JobChoice {
 // Plans three bands of up to nine rounds and a border, with a needleful that may hold none of them
 // or several.
 pub fn job_of(choice: JobChoice) -> Job {
-  var plan = Plan { ..stack_model.plan_of(choice.division, choice.bands), thread: 700 }
+  var plan = Plan { ..sample_plans.plan_of(choice.division, choice.bands), thread: 700 }
   for index, band in choice.bands { plan.bands[index].rounds = band.rounds * band.rounds }
   Job {
     plan,

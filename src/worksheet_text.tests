@@ -2,9 +2,9 @@ import ./cutting { TooLong }
 import ./division { Division }
 import ./maker
 import ./plans { BandPlan, Plan }
+import ./sample_plans
 import ./samples { Limit, Motif, c8, cells, starflower, stitched }
 import ./solids
-import ./stack_model
 import ./worksheet_model { Job, JobChoice }
 
 fn worksheet_for(lines: Str) -> Text {
@@ -308,7 +308,7 @@ test "every figure has a maker's worksheet, out to every limit" {
 
 test "a tangled ball has a maker's worksheet, or is refused, for any needleful" {
   expect_the_makers_worksheet(Job {
-    plan: stack_model.tangled_plan(each(Division.all)),
+    plan: sample_plans.tangled_plan(each(Division.all)),
     colors: [[:short_red], [:red], [:like_guides, :navy], [:navy]],
     borders: [:navy, :long_red],
     bite: 2000,
