@@ -3,7 +3,7 @@ import ./division { Division }
 import ./maker
 import ./plans { BandPlan, Plan }
 import ./sample_plans { BandChoice }
-import ./samples { Limit, Motif, c8, stitched }
+import ./samples { Limit, Motif, c8, hexagons, stitched }
 
 // The corners of these squares pass the twelve 4-way points. At each, two squares cross twice.
 const squares = "shape square; around 8-way; toward 4-way; limit 6-way; start 40mm; colors red;"
@@ -24,8 +24,8 @@ test "bands that are worked together each lie over the other's earlier rounds" {
 }
 
 test "a band that's stitched along another covers it without crossing it" {
-  hexagons = "shape hexagon; around 6-way; rounds 3; colors red;"
-  expect count(stitched("{c8} band a; {hexagons} band b; {hexagons}")).is_empty()
+  same = "{hexagons} rounds 3; colors red;"
+  expect count(stitched("{c8} band a; {same} band b; {same}")).is_empty()
 }
 
 test "a thread is beneath all that lies on the one it passes under, and above all below that" {

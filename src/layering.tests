@@ -2,7 +2,7 @@ import random
 import ./division { Division }
 import ./maker
 import ./sample_plans { BandChoice }
-import ./samples { c8, contains, stitched }
+import ./samples { c8, contains, hexagons, stitched }
 import ./stack_model
 
 fn patches_of(layer: Layer) -> List<Patch> { layer.flat_map(side => copy side.patches) }
@@ -29,8 +29,8 @@ test "the tangled plan cuts rings into many patches, as the tests of its picture
 }
 
 test "a band that's stitched along another is whole, or wholly hidden if it passes under" {
-  hexagons = "shape hexagon; around 6-way; rounds 3; colors red;"
-  pattern = "{c8} band a; {hexagons} band b; {hexagons}"
+  same = "{hexagons} rounds 3; colors red;"
+  pattern = "{c8} band a; {same} band b; {same}"
   expect exposed_layers(stitched(pattern)).all(layer => patches_of(layer).size == 6)
   expect exposed_layers(stitched("{pattern} under a"))[24..]
     .all(layer => patches_of(layer).is_empty())

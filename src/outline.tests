@@ -1,4 +1,5 @@
 import ./division { Division }
+import ./samples { encloses }
 
 // Lists every figure that can be stitched on the division.
 fn all_figures(division: Division) -> List<Figure> {
@@ -28,14 +29,6 @@ fn for_every_outline(check: fn(Guides, Figure, Outline)) {
   }
 }
 
-// This goes by the corners alone, and not by the normals that `reach` uses.
-fn Outline.encloses(self, point: Vector, apothem: F64) -> Bool {
-  List.filled_by(@side_count(), side => side).all(side => {
-    (from, to) = @ends(side, apothem)
-    from.cross(to).dot(point) > 0.0
-  })
-}
-
 test "corners are on the center's guide circles, and every side is one apothem away" {
   apothem = each(0.01, 0.4, 1.5)
   for_every_outline((guides, figure, outline) => {
@@ -61,11 +54,11 @@ test "a polygon encloses a limiting point just beyond its reach, and none before
       points = guides.centers(kind).filter(point => sphere.distance(point, outline.center) > 0.01)
       if points.is_empty() { continue }
       reach = outline.reach(guides, kind)
-      expect not points.any(point => outline.encloses(point, reach - 1e-7))
+      expect not points.any(point => encloses(outline, reach - 1e-7, point))
 
       // No polygon is larger than a hemisphere.
       expect reach.to_degrees().is_near(90.0, 1e-9)
-        or points.any(point => outline.encloses(point, reach + 1e-7))
+        or points.any(point => encloses(outline, reach + 1e-7, point))
     }
   })
 }

@@ -11,16 +11,21 @@ import ./stack_model
 import ./view_model { Sight }
 import ./viewer { Picture, Pixel }
 
+// `paint` puts the ball around (0, 0).
+const sight = Sight {
+  eye: Vector { x: 1.0, y: 0.0, z: 0.0 },
+  middle: vec2(0.0, 0.0),
+  radius: 400.0,
+}
+
 fn picture_from_the_x_axis(ball: Temari) -> Picture {
-  lens = Camera.above(Vector { x: 1.0, y: 0.0, z: 0.0 })
+  lens = Camera.above(sight.eye)
   layers = lining.lined(ball, layering.exposed_layers(ball))
   viewer.open(definitions.xml() + paint(ball, layers, lens).xml())
 }
 
-// The camera is on the x axis.
 fn top_lap_at(plan: Plan, laps: [Lap], pixel: Pixel) -> Size? {
-  flat = pixel / 400.0
-  spot = Vector { x: (1.0 - flat.dot(flat)).sqrt(), y: flat.x, z: -flat.y }
+  spot = sight.spot_at(pixel) else panic("the pixel is on the ball")
   stack_model.top_thread(plan, laps, spot)?.lap
 }
 
@@ -36,7 +41,7 @@ fn expect_the_needles_color(plan: Plan, pixels: [Pixel]) {
   (ball, laps) = (stitched(plan.file()), maker.stitch(plan))
   picture = picture_from_the_x_axis(ball)
   for pixel in pixels {
-    expect view_model.shows_the_color(picture.tint_at(pixel), pixel.length() / 400.0)
+    expect view_model.shows_the_color(picture.tint_at(pixel), pixel.length() / sight.radius)
 
     // Coordinates are rounded, so a thread's very edge may go either way.
     if is_at_an_edge(plan, laps, pixel) { continue }
@@ -81,7 +86,6 @@ test "a thread that's stitched between two rounds doesn't show where both cover 
   )
 
   plan = Plan { division: :c8, bands }
-  sight = Sight { eye: Vector { x: 1.0, y: 0.0, z: 0.0 }, middle: vec2(0.0, 0.0), radius: 400.0 }
   picture = picture_from_the_x_axis(stitched(plan.file()))
   expect view_model.leaks(picture, sight, plan, maker.stitch(plan), 3000) == []
 }
@@ -155,7 +159,7 @@ fn shades_of(dye: Str) -> List<(Color, Color)> {
 
   // These are degrees east and south of the square's center.
   shades = [(30.2, 0.0), (32.0, 0.0), (20.0, 1.8), (20.0, 0.0)].map(((east, south)) => {
-    pixel = vec2(east.to_radians().sin(), south.to_radians().sin()) * 400.0
+    pixel = vec2(east.to_radians().sin(), south.to_radians().sin()) * sight.radius
     colors.parse(picture.color_at(pixel) else "") else panic("the pixel is on the ball")
   })
 

@@ -1,6 +1,7 @@
 // Patterns and helpers that several modules' tests share.
 import random
 import ./division { Division }
+import ./outline { Outline }
 import ./patch { Patch }
 import ./pattern_file
 import ./sphere { Vector }
@@ -31,8 +32,18 @@ pub fn contains(part: Patch, spot: Vector) -> Bool {
   true
 }
 
+// Whether the point is more than `margin` inside every side. This goes by the corners alone, and
+// not by the normals that the program uses.
+pub fn encloses(outline: Outline, apothem: F64, point: Vector, margin: F64 = 0.0) -> Bool {
+  List
+    .filled_by(outline.side_count(), side => outline.ends(side, apothem))
+    .all(((from, to)) => sphere.unit(from.cross(to)).dot(point) > margin)
+}
+
 // On this ball, a millimeter is a degree.
 pub const c8 = "circumference 36cm; division C8; thread 1mm;"
+
+pub const hexagons = "shape hexagon; around 6-way;"
 
 // This is examples/starflower.temari. A line that's added to it belongs to the hearts.
 pub const starflower = """

@@ -1,7 +1,5 @@
-import ./samples { c8, stitched }
+import ./samples { c8, hexagons, stitched }
 import ./viewer
-
-const hexagons = "shape hexagon; around 6-way;"
 
 fn captions(ball: Temari) -> List<Text> {
   spread(color_changes(ball), max_frames).map(ring_count => frame_caption(ball, ring_count))

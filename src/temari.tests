@@ -1,17 +1,13 @@
 import ./division { Division }
 import ./maker
 import ./plans { BandPlan, Plan }
-import ./samples { Limit, Motif, c8, stitched }
-import ./sphere { Vector }
+import ./samples { Limit, Motif, c8, encloses, stitched }
+import ./sphere
 
 const faces = "band faces; shape square; around 8-way; toward 6-way;"
 
-// This goes by the corners of the thread's outer edge, and leaves a margin for touching.
-fn encloses(outline: Outline, apothem: F64, point: Vector) -> Bool {
-  List
-    .filled_by(outline.side_count(), side => outline.ends(side, apothem))
-    .all(((from, to)) => sphere.unit(from.cross(to)).dot(point) > 1e-9)
-}
+// A thread that only touches a point, to within this margin, hasn't passed it.
+const touching = 1e-9
 
 test "at every center, a band has each round once and stops just short of its limit" {
   (division, motif, limit) = (each(Division.all), each(Motif.all), each(Limit.all))
@@ -37,9 +33,9 @@ test "at every center, a band has each round once and stops just short of its li
 
     last = rings[rings.size - 1]
     one_more = last.apothem(2.0)
-    expect not limits.any(point => encloses(last.outline, last.outer, point.position))
+    expect not limits.any(point => encloses(last.outline, last.outer, point.position, touching))
     expect one_more > tau / 4.0
-      or limits.any(point => encloses(last.outline, one_more, point.position))
+      or limits.any(point => encloses(last.outline, one_more, point.position, touching))
   }
 }
 

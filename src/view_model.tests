@@ -38,7 +38,7 @@ pub fn View.sight(self, division: Division) -> Sight {
 
 // Returns the spot on the ball that's at a pixel. North is up, or from above the pole, the
 // meridian of longitude 0 runs down.
-fn Sight.spot_at(self, pixel: Pixel) -> Vector? {
+pub fn Sight.spot_at(self, pixel: Pixel) -> Vector? {
   flat = (pixel - @middle) / @radius
   if flat.length() >= 1.0 { return none }
   @east() * flat.x + @east().cross(@eye) * flat.y + @eye * (1.0 - flat.dot(flat)).sqrt()

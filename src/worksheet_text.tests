@@ -3,7 +3,7 @@ import ./division { Division }
 import ./maker
 import ./plans { BandPlan, Plan }
 import ./sample_plans
-import ./samples { Limit, Motif, c8, cells, starflower, stitched }
+import ./samples { Limit, Motif, c8, cells, hexagons, starflower, stitched }
 import ./solids
 import ./worksheet_model { Job, JobChoice }
 
@@ -19,9 +19,7 @@ fn column(lines: Str, heading: Str) -> List<Text> {
   rows[1..].map(row => row[index])
 }
 
-fn hexagons(name: Str) -> Text {
-  "band {name}; shape hexagon; around 6-way; rounds 2; colors red;"
-}
+fn hexagon_band(name: Str) -> Text { "band {name}; {hexagons} rounds 2; colors red;" }
 
 test "a C10 ball is marked from its 10-way points" {
   expect worksheet_for("circumference 32cm; division C10; guides gold; tail 4cm").starts_with("""
@@ -55,15 +53,15 @@ test "a guide circle is one piece with two tails, whatever the needleful" {
 
 test "bands that are together take turns, for the rounds that they really get" {
   squares = "band b; shape square; around 8-way; toward 6-way; colors red; start 42mm; rounds 9;"
-  lines = "{c8} {hexagons("a")} {squares} together; {hexagons("c")}"
+  lines = "{c8} {hexagon_band("a")} {squares} together; {hexagon_band("c")}"
   expect column(lines, "Step").join(" ") == "1 2 3 4 5 6 7"
   expect column(lines, "Band").join(" ") == "a b a b b c c"
   expect column(lines, "Round").join(" ") == "1 1 2 2 3 1 2"
 }
 
 test "a color is spelled as it's first used on the ball" {
-  a = hexagons("a").replace("red", "#f00 #FFF")
-  b = hexagons("b").replace("red", "white #ff0000")
+  a = hexagon_band("a").replace("red", "#f00 #FFF")
+  b = hexagon_band("b").replace("red", "white #ff0000")
   expect column("{c8} guides red; {a} {b} together", "Color") == ["red", "white", "white", "red"]
 }
 
@@ -100,7 +98,8 @@ test "a weave counts for both bands once they have thread, and an underpass for 
     ("weave b", "- | - | weave b | weave b"),
   )
 
-  expect column("{c8} {hexagons("a")} {hexagons("b")} {request}", "Passes").join(" | ") == passes
+  expect column("{c8} {hexagon_band("a")} {hexagon_band("b")} {request}", "Passes").join(" | ")
+    == passes
 }
 
 const rings = "{c8} bite 0mm; tail 0mm; band rings; shape hexagon; around 6-way; start 10mm;"
@@ -115,7 +114,7 @@ test "the needleful holds a piece's length after it's rounded up" {
 
 test "a piece goes on through another spelling of its color, and takes a bite at each corner" {
   // The two rounds have 13.9 mm of thread on the ball.
-  band = hexagons("a").replace("red", "red #F00")
+  band = hexagon_band("a").replace("red", "red #F00")
   expect column("{c8} bite 1cm; tail 1cm; {band}", "Cut") == ["8 x 16 cm", "-"]
 }
 
