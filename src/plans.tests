@@ -51,14 +51,23 @@ pub fn border_dye(band: Int) -> Color {
 pub fn hex(color: Color) -> Text { "#{Int(color.rgba).hex(8)[..6]}" }
 
 pub fn Plan.file(self) -> Text {
+  @file_with(band => [0, 1, 2].map(round => hex(dye(band, round))), band => hex(border_dye(band)))
+}
+
+// Writes the file in other colors. Each function is given a band's position.
+pub fn Plan.file_with(
+  self,
+  colors_of: fn(Size) -> List<Text>,
+  border_of: fn(Size) -> Text,
+) -> Text {
   var lines = "circumference {millimeters(@circumference)}; division {@division.label};"
   lines += "thread {millimeters(@thread)}; wrap {hex(wrap)}; guides {hex(guides)};"
   for index, band in @bands {
     lines += samples.band("b{index}", @division, band.motif, band.limit)
-    lines += "colors {[0, 1, 2].map(round => hex(dye(index, round))).join(" ")};"
+    lines += "colors {colors_of(index).join(" ")};"
     lines += "start {millimeters(band.start)};"
     if band.rounds is some(count) { lines += "rounds {count};" }
-    if band.has_border { lines += "border {hex(border_dye(index))};" }
+    if band.has_border { lines += "border {border_of(index)};" }
     if band.is_together { lines += "together;" }
     if not band.under.is_empty() { lines += "under {names(band.under)};" }
     if not band.weave.is_empty() { lines += "weave {names(band.weave)};" }

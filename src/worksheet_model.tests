@@ -53,22 +53,15 @@ pub fn job_of(choice: JobChoice) -> Job {
 }
 
 pub fn Job.file(self) -> Text {
-  var lines = [("bite", @bite), ("tail", @tail), ("needleful", @needleful)].map(
-    ((keyword, microns)) => "{keyword} {plans.millimeters(microns)}"
-  )
-  var band = 0
-  for line in @plan.file().lines() {
-    if line.trim().starts_with("colors") {
-      lines.push("colors {@colors[band].map(spelling => spelling.word).join(" ")}")
-      band += 1
-    } else if line.starts_with("border") {
-      lines.push("border {@borders[band - 1].word}")
-    } else {
-      lines.push(line)
-    }
+  var lines = ""
+  for (keyword, microns) in [("bite", @bite), ("tail", @tail), ("needleful", @needleful)] {
+    lines += "{keyword} {plans.millimeters(microns)}\n"
   }
 
-  lines.join("\n")
+  lines + @plan.file_with(
+    band => @colors[band].map(spelling => Text(spelling.word)),
+    band => @borders[band].word,
+  )
 }
 
 fn Job.spelling(self, lap: Lap) -> Spelling {
