@@ -1,14 +1,9 @@
 // Which rounds each piece of thread stitches, and how long to cut it.
 import colors { Color }
-import ./length { Microns }
-
-// A piece is only rounded once, so its parts are added up in a unit that's too fine to matter.
-// These are wide enough for the longest lengths that a pattern can give.
-pub type Picometers = i128 where it >= 0
-pub type Centimeters = i128
-
-pub const picometers_per_micron = 1_000_000
-const picometers_per_centimeter = 10_000 * picometers_per_micron
+import ./length {
+  Centimeters, Microns, Picometers, microns_per_centimeter, picometers_per_centimeter,
+  picometers_per_micron,
+}
 
 // One round of one band. `stitching` is the thread that it takes at each center, with its bites.
 pub data Round { band: Size, number: Size, color: Color, stitching: Picometers }
@@ -89,7 +84,7 @@ fn longest_piece(rounds: [Round], first: Size, tail: Microns, needleful: Microns
 }
 
 fn fits(stitching: Picometers, tail: Microns, needleful: Microns) -> Bool {
-  piece_length(stitching, tail) * 10_000 <= needleful
+  piece_length(stitching, tail) * microns_per_centimeter <= needleful
 }
 
 // Returns the length to cut for this much stitching, with a tail at each end.

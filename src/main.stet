@@ -45,7 +45,7 @@ fn describe_too_many(problem: TooManyPolygons) -> Text {
 fn describe_too_long(pattern: Pattern, problem: TooLong) -> Text {
   round = problem.round
   "round {round.number + 1} of band {pattern.bands[round.band].name} needs a piece of"
-    + " {problem.length} cm by itself: give the ball a longer 'needleful'"
+    + " {length.in_centimeters(problem.length)} by itself: give the ball a longer 'needleful'"
 }
 
 // Replaces earlier pictures, but not a pattern that has a picture's name.

@@ -20,9 +20,6 @@ pub fn title(ball: Temari) -> Text {
   "{ball.pattern.division.label} ball, {size} around, in {thread} thread"
 }
 
-// Rounds up to a whole centimeter, so that nobody cuts too little.
-pub fn in_meters(microns: F64) -> Text { "{((microns / 10_000.0).ceil() / 100.0).to_fixed(2)} m" }
-
 // Also gives the round that was asked for, if the limit came first.
 pub fn last_round(ball: Temari, band: Size) -> Text {
   require band < ball.layouts.size
@@ -52,7 +49,7 @@ fn bands_table(ball: Temari) -> Text {
       last_round(ball, index),
       layout.limit.label,
       length.in_millimeters(layout.growth.gap()),
-      in_meters(ball.band_length(index)),
+      length.in_meters_rounded_up(ball.band_length(index)),
     ])
   }
 
@@ -86,10 +83,10 @@ fn overlap_lines(ball: Temari) -> Text {
 fn thread_table(ball: Temari) -> Text {
   skeins = ball.skeins()
   var rows: List<List<Text>> = [["Color", "Thread"]]
-  for skein in skeins { rows.push([skein.dye.name, in_meters(skein.length)]) }
-  rows.push(["Total", in_meters(skeins.sum(skein => skein.length))])
+  for skein in skeins {
+    rows.push([skein.dye.name, length.in_meters_rounded_up(skein.length)])
+  }
+
+  rows.push(["Total", length.in_meters_rounded_up(skeins.sum(skein => skein.length))])
   unicode.format_table(rows, [:left, :right])
 }
-
-expect in_meters(2_520_000.0) == "2.52 m"
-expect in_meters(2_520_001.0) == "2.53 m"

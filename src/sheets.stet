@@ -4,6 +4,7 @@ import unicode
 import ./camera { Camera }
 import ./division { Kind }
 import ./layering { Layer }
+import ./length
 import ./lining
 import ./painting
 import ./report
@@ -72,7 +73,7 @@ const swatch_width = 30
 fn legend_width(ball: Temari) -> Int {
   var width = 330
   for skein in ball.skeins() {
-    line = "{skein.dye.name} {report.in_meters(skein.length)}"
+    line = "{skein.dye.name} {length.in_meters_rounded_up(skein.length)}"
     width = max(width, swatch_width + text_width(line))
   }
 
@@ -91,11 +92,11 @@ fn legend(ball: Temari, width: Int) -> List<Html> {
     color = painting.hex(skein.dye.color)
     lines.push("""
       <circle cx="10" cy="-6" r="10" fill="{color}" stroke="#766c60"/>
-      {entry(swatch_width, width, skein.dye.name, report.in_meters(skein.length))}
+      {entry(swatch_width, width, skein.dye.name, length.in_meters_rounded_up(skein.length))}
       """)
   }
 
-  total = report.in_meters(skeins.sum(skein => skein.length))
+  total = length.in_meters_rounded_up(skeins.sum(skein => skein.length))
   lines.push(entry(swatch_width, width, "Total", total))
   lines.push("")
   lines.push(heading(width, "Band", "Last round"))

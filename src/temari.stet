@@ -152,8 +152,12 @@ fn ring_for(pattern: Pattern, layout: Layout, turn: Turn) -> Ring {
 // This is in microns.
 pub fn radius(pattern: Pattern) -> F64 { F64(pattern.circumference) / tau }
 
-// Rounds down, so that a band can't pass its limit. Rounding error is dropped first, or a round
-// that fits exactly could be lost.
+// Returns the distance along the ball, with rounding error dropped and then rounded down.
+// - For a limit, rounding down keeps a band from passing it, and dropping the error keeps a round
+//   that fits exactly.
+// - The worksheet rounds its distances again, to a tenth of a millimeter with halves going up.
+//   Rounding down keeps one that's just under a half below it, and dropping the error keeps an
+//   exact half from falling short.
 pub fn whole_microns(pattern: Pattern, angle: F64) -> Microns {
   (angle * radius(pattern)).round_to(6).floor().to_int(0, Int.max_value())
     else panic("no distance that's measured is over a quarter of the circumference")

@@ -1,8 +1,8 @@
 // What a maker needs in order to stitch a ball: what to mark, cut, stitch and buy.
 import colors { Color }
-import ./cutting { Centimeters, Round, picometers_per_micron }
+import ./cutting { Round }
 import ./division { Kind }
-import ./length { Microns }
+import ./length { Centimeters, Microns, picometers_per_micron }
 import ./order { Turn }
 import ./pattern { Dye }
 import ./temari { Ring, Temari }

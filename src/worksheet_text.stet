@@ -1,8 +1,7 @@
 // The printed worksheet.
 import unicode
-import ./cutting { Centimeters }
-import ./length
 import ./division { Kind }
+import ./length
 import ./pattern { Pattern }
 import ./worksheet { Cut, Step, Worksheet }
 
@@ -70,18 +69,15 @@ fn buying_table(sheet: Worksheet) -> Text {
   purchases = sheet.purchases
   var rows: List<List<Text>> = [["Color", "Pieces", "To buy"]]
   for purchase in purchases {
-    rows.push([purchase.dye.name, "{purchase.pieces}", in_meters(purchase.length)])
+    rows.push([purchase.dye.name, "{purchase.pieces}", length.in_meters(purchase.length)])
   }
 
   rows.push([
     "Total",
     "{purchases.sum(purchase => purchase.pieces)}",
-    in_meters(purchases.sum(purchase => purchase.length)),
+    length.in_meters(purchases.sum(purchase => purchase.length)),
   ])
   unicode.format_table(rows, [:left, :right, :right])
 }
 
-// Unlike the report's lengths, these are exact.
-fn in_meters(total: Centimeters) -> Text { "{total / 100}.{Int(total % 100).zero_pad(2)} m" }
-
-fn describe_cut(cut: Cut) -> Text { "{cut.pieces} x {cut.length} cm" }
+fn describe_cut(cut: Cut) -> Text { "{cut.pieces} x {length.in_centimeters(cut.length)}" }
