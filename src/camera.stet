@@ -47,5 +47,6 @@ fn Camera.project(self, point: Vector) -> Text {
   "{pixels(point.dot(@right))},{pixels(-point.dot(@up))}"
 }
 
-// Coarser rounding would widen the seams between pieces of one thread. Adding 0 turns -0 into 0.
+// Coarser rounding would widen the hairline where an underpass cuts a thread. Adding 0 turns -0
+// into 0.
 fn pixels(fraction: F64) -> F64 { (fraction * F64(radius)).round_to(2) + 0.0 }

@@ -7,8 +7,8 @@ import ./cutting { TooLong }
 import ./length
 import ./pattern { Pattern }
 import ./pattern_file
+import ./pictures
 import ./report
-import ./sheets
 import ./temari { NoRoom, Temari, TooManyPolygons }
 import ./worksheet { Worksheet }
 import ./worksheet_text
@@ -51,15 +51,15 @@ fn describe_too_long(pattern: Pattern, problem: TooLong) -> Text {
 // Replaces earlier pictures, but not a pattern that has a picture's name.
 fn save_pictures(ball: Temari, folder: Path, pattern_path: Path) {
   io.make_folders(folder)
-  pictures = sheets.all(ball)
-  for sheet in pictures {
-    path: Path = "{folder}/{sheet.file_name}"
+  files = pictures.all(ball)
+  for file in files {
+    path: Path = "{folder}/{file.name}"
     if io.is_same_file(path, pattern_path) {
       fail error.other("a picture would replace the pattern")
     }
   }
 
-  for sheet in pictures { io.save("{folder}/{sheet.file_name}", sheet.svg) }
+  for file in files { io.save("{folder}/{file.name}", file.svg) }
 }
 
 fn main() -> u8 {

@@ -66,7 +66,7 @@ fn paint_ring(ring: Ring, layer: Layer, lens: Camera) -> List<Html> {
   })
 }
 
-// The patches share one path, so that no seams show between them.
+// The patches share one path, so that a viewer blends in nothing where they meet.
 fn fill(patches: [Patch], color: Color, lens: Camera) -> List<Html> {
   path = patches.map(part => lens.patch_path(part)).join("")
   if path.is_empty() { return [] }

@@ -90,7 +90,7 @@ test "a thread that's stitched between two rounds doesn't show where both cover 
   expect view_model.leaks(picture, sight, plan, maker.stitch(plan), 3000) == []
 }
 
-test "the seam between two pieces of one thread is only a hairline" {
+test "an underpass leaves only a hairline between two patches of one thread" {
   first = BandChoice {
     motif: :diamond,
     limit: :first,
@@ -117,7 +117,7 @@ test "the seam between two pieces of one thread is only a hairline" {
   expect not is_at_an_edge(plan, maker.stitch(plan), pixel)
   expect_the_needles_color(plan, [pixel])
 
-  // The seam runs just beside that pixel. This measures it, in thousandths of a pixel.
+  // The hairline runs just beside that pixel. This measures it, in thousandths of a pixel.
   picture = picture_from_the_x_axis(stitched(plan.file()))
   across = List.filled_by(600, step => pixel + vec2(F64(step - 300) / 1000.0, 0.0))
   expect across.count(beside => picture.color_at(beside) != picture.color_at(pixel)) <= 30

@@ -11,7 +11,7 @@ import ./report
 import ./sphere { Vector }
 import ./temari { Temari }
 
-pub data Sheet { file_name: Text, svg: Text }
+pub data PictureFile { name: Text, svg: Text }
 
 table View | file_name: Str | caption: Str {
   north    | "north.svg"    | "From the north pole"
@@ -20,14 +20,14 @@ table View | file_name: Str | caption: Str {
   tilted   | "tilted.svg"   | "From between the guide points"
 }
 
-pub fn all(ball: Temari) -> List<Sheet> {
+pub fn all(ball: Temari) -> List<PictureFile> {
   exposed = layering.exposed_layers(ball)
   finished = lining.lined(ball, exposed)
   views = View.all.map(view => {
-    Sheet { file_name: view.file_name, svg: view_sheet(ball, finished, view).xml() }
+    PictureFile { name: view.file_name, svg: view_picture(ball, finished, view).xml() }
   })
 
-  views + [Sheet { file_name: "layers.svg", svg: layers_sheet(ball, exposed).xml() }]
+  views + [PictureFile { name: "layers.svg", svg: layers_picture(ball, exposed).xml() }]
 }
 
 fn View.camera(self, ball: Temari) -> Camera {
@@ -50,7 +50,7 @@ const line_height = 30
 // The viewer chooses the font, so this is a generous estimate.
 fn text_width(text: Str) -> Int { 13 * unicode.display_width(text) }
 
-fn view_sheet(ball: Temari, layers: [Layer], view: View) -> Html {
+fn view_picture(ball: Temari, layers: [Layer], view: View) -> Html {
   width = legend_width(ball)
   lines = legend(ball, width)
   var placed = List<Html>()
@@ -122,7 +122,7 @@ const min_frame_width = 400
 const frame_height = 450
 
 // Shows the ball as it's worked, from the bare guide circles to the last color.
-fn layers_sheet(ball: Temari, exposed: [Layer]) -> Html {
+fn layers_picture(ball: Temari, exposed: [Layer]) -> Html {
   lens = View.tilted.camera(ball)
   ring_counts = spread(color_changes(ball), max_frames)
   var frame_width = min_frame_width

@@ -25,7 +25,7 @@ test "with more changes than frames, the last frame is still the finished ball" 
 
 test "a frame has only the thread that's been stitched so far" {
   ball = stitched("{c8} band a; {hexagons} rounds 2; colors #ff0000 #0000ff")
-  svg = layers_sheet(ball, layering.exposed_layers(ball)).xml()
+  svg = layers_picture(ball, layering.exposed_layers(ball)).xml()
   frames = svg.split_text("scale(").list()
   expect frames[1..].map(frame => (frame.contains("#ff0000"), frame.contains("#0000ff")))
     == [(false, false), (true, false), (true, true)]
@@ -63,8 +63,8 @@ test "every text is on its page and clear of the next, however long the names" (
 ) {
   name = (if is_japanese { "菊" } else { "n" }).repeat(band_size)
   dye = "rgb(200.{"0".repeat(dye_size)},0,0)"
-  for sheet in all(stitched("{c8} band {name}; {hexagons} rounds 3; colors {dye} blue")) {
-    picture = viewer.open(sheet.svg)
+  for file in all(stitched("{c8} band {name}; {hexagons} rounds 3; colors {dye} blue")) {
+    picture = viewer.open(file.svg)
     for index, label in picture.labels {
       expect 0.0 <= label.left and label.right <= picture.size.x
       for other in picture.labels[..index] {
