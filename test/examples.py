@@ -3,6 +3,7 @@
 import os
 import subprocess
 from pathlib import Path
+from textwrap import indent
 from xml.etree import ElementTree
 
 PICTURES = ["equator.svg", "layers.svg", "north.svg", "south.svg", "tilted.svg"]
@@ -49,10 +50,16 @@ def draw(pattern):
     return report
 
 
-examples = sorted(Path(__file__).resolve().parent.parent.glob("examples/*.temari"))
+project = Path(__file__).resolve().parent.parent
+examples = sorted(project.glob("examples/*.temari"))
 assert examples
 for example in examples:
     draw(example)
+
+# README.md shows this pattern and its report.
+linked = project / "examples/linked.temari"
+for shown in linked.read_text(), draw(linked):
+    assert indent(shown, "    ") in (project / "README.md").read_text(encoding="utf-8"), shown
 
 Path("large.temari").write_text(LARGE)
 rows = [line.split() for line in draw(Path("large.temari")).splitlines()]
