@@ -30,6 +30,8 @@ fn exposed(requests: [Underpass], ring: Laid, earlier_rings: [Laid]) -> Layer {
     if not ring.may_overlap(earlier) { continue }
 
     meeting = Meeting(requests, ring.band, earlier.band)
+    if meeting.is_always_over() { continue }
+
     for edit side in layer {
       for other in earlier.strands {
         if meeting.is_under(side.whole.enters(other)) { side.pass_under(other) }
